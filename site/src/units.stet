@@ -1,0 +1,9 @@
+// The physics is done in astronomical units (AU) and days.
+
+// The sun's pull at one AU, in AU per day per day.
+pub const sun_gravity = 2.9591220828559e-4
+
+pub const km_per_au = 149_597_870.7
+
+// One AU a day, in meters a second.
+pub const mps_per_au_day: F64 = km_per_au * 1000.0 / 86_400.0
