@@ -1,0 +1,57 @@
+// What the player decides before a toss. None of it can change afterward.
+import ./sail { Tilt, max_tilt }
+
+pub const max_throw = 3000
+pub const max_day = 4380
+
+// In meters a second, relative to the station.
+pub type ThrowSpeed = Int where 0 <= it <= max_throw
+
+// In degrees from straight ahead along the station's orbit. 90 is away from the sun.
+pub type Heading = Int where -180 <= it <= 180
+
+// Counted from the toss, which is on day 0.
+pub type Day = Int where 0 <= it <= max_day
+
+pub data Plan { speed: ThrowSpeed, heading: Heading, tilt: Tilt, opens: Day, folds: Day }
+  where opens <= folds
+
+pub type Setting = speed | heading | tilt | opens | folds
+
+pub fn Plan.get(self, setting: Setting) -> Int {
+  match setting {
+    :speed => @speed
+    :heading => @heading
+    :tilt => @tilt
+    :opens => @opens
+    :folds => @folds
+  }
+}
+
+// A value that's out of range stops at the limit, except that a heading goes round. Either day
+// pushes the other one ahead of it.
+pub fn Plan.changed(self, setting: Setting, value: Int, last_day: Day) -> Plan {
+  day = value.clamp(0, last_day)
+  match setting {
+    :speed => Plan { ..self, speed: value.clamp(0, max_throw) }
+    :heading => Plan { ..self, heading: wrapped(value) }
+    :tilt => Plan { ..self, tilt: value.clamp(-max_tilt, max_tilt) }
+    :opens => Plan { ..self, opens: day, folds: max(day, @folds) }
+    :folds => Plan { ..self, opens: min(day, @opens), folds: day }
+  }
+}
+
+fn wrapped(degrees: Int) -> Heading {
+  claim (result - degrees) % 360 == 0
+
+  Heading.of(degrees) else ((degrees.floor_mod(360) + 180) % 360 - 180)
+}
+
+// Moves both days together, as far as the calendar allows.
+pub fn Plan.delayed(self, days: Int, last_day: Day) -> Plan {
+  claim result.folds - result.opens == @folds - @opens
+  claim if @folds <= last_day { result.folds <= last_day }
+
+  shift = days.clamp(-@opens, max(last_day - @folds, 0))
+  Plan { ..self, opens: @opens + shift, folds: @folds + shift }
+}
