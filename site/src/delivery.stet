@@ -1,0 +1,86 @@
+// Decides from each day's distance and relative speed whether a parcel is delivered, and when.
+
+// How far the suitcase is from its destination, and how fast it's moving relative to it.
+pub data Reading { km: Size, mps: Size }
+
+// The most that the recipient can manage, in kilometers and in meters a second.
+pub data Terms { km: Size, mps: Size }
+
+pub fn Terms.is_close(self, reading: Reading) -> Bool { reading.km <= @km }
+pub fn Terms.is_gentle(self, reading: Reading) -> Bool { reading.mps <= @mps }
+
+fn Terms.accepts(self, reading: Reading) -> Bool { @is_close(reading) and @is_gentle(reading) }
+
+pub type Verdict = delivered | too_fast | too_far
+
+// What the travel label records. For a miss, the day of arrival is that of the closest approach.
+pub data Label {
+  verdict: Verdict,
+  arrival_day: Size,
+  arrival: Reading,
+  closest_day: Size,
+  closest: Reading,
+}
+
+// `readings` has one for each day from the toss.
+pub fn judge(readings: [Reading], terms: Terms) -> Label {
+  proved require readings.size > 0
+
+  // Delivery needs a close pass and a gentle speed on one and the same day, and nothing more.
+  claim (result.verdict == :delivered)
+    == (any it in readings { it.km <= terms.km and it.mps <= terms.mps })
+  claim if result.verdict == :delivered {
+    result.arrival.km <= terms.km and result.arrival.mps <= terms.mps
+  }
+
+  claim (result.verdict == :too_far) == (every it in readings { it.km > terms.km })
+
+  // The label's figures are the true ones for the days that it names.
+  claim result.closest_day <= result.arrival_day < readings.size
+  claim result.arrival == readings[result.arrival_day]
+    and result.closest == readings[result.closest_day]
+
+  // The suitcase was never any closer while it flew.
+  claim every day, it in readings {
+    result.closest.km <= it.km or (result.verdict == :delivered and day > result.arrival_day)
+  }
+
+  if handover_day(readings, terms) is some(day) {
+    return label_for(readings, :delivered, day, closest_day(readings[..day + 1]))
+  }
+
+  closest = closest_day(readings)
+  verdict = if terms.is_close(readings[closest]) { Verdict.too_fast } else { Verdict.too_far }
+  label_for(readings, verdict, closest, closest)
+}
+
+fn label_for(readings: [Reading], verdict: Verdict, arrival: Size, closest: Size) -> Label {
+  Label {
+    verdict,
+    arrival_day: arrival,
+    arrival: readings[arrival],
+    closest_day: closest,
+    closest: readings[closest],
+  }
+}
+
+// From the first day that the terms are met, the recipient waits for as long as they're still met
+// and the suitcase is still drawing nearer.
+fn handover_day(readings: [Reading], terms: Terms) -> Size? {
+  var day = try readings.find_where(it => terms.accepts(it))
+  while readings.get(day + 1) is some(next) and terms.accepts(next) and next.km < readings[day].km {
+    day += 1
+  }
+
+  day
+}
+
+// In a tie, this is the earliest day.
+fn closest_day(readings: [Reading]) -> Size {
+  var closest = 0
+  for day, reading in readings {
+    if reading.km < readings[closest].km { closest = day }
+  }
+
+  closest
+}
