@@ -10,6 +10,8 @@ import ./worlds { World }
 // In AU. No suitcase survives any nearer to the sun.
 pub const scorch_radius = 0.2
 
+const steps_a_day = 6
+
 // A suitcase that goes farther than `radius` AU from the sun is lost.
 pub data Chart { radius: F64, last_day: Day, sky: Sky = :clear }
 
@@ -52,9 +54,9 @@ pub spec fn obeys_sunlight(entry: Entry, day: Int, plan: Plan, sky: Sky) -> Bool
 
 // Nothing moves the suitcase but the sun's gravity and the pushes that are in the log.
 spec fn follows(before: Entry, after: Entry) -> Bool {
-  between = before.velocity + (gravity(before.position) + before.push) * 0.5
-  identical(after.position, before.position + between)
-    and identical(after.velocity, between + (gravity(after.position) + after.push) * 0.5)
+  coasted = coast(before.position, before.velocity + before.push * 0.5)
+  identical(after.position, coasted.position)
+    and identical(after.velocity, coasted.velocity + after.push * 0.5)
 }
 
 // On day 0 the station is on the x axis, so straight ahead is 90 degrees.
@@ -75,14 +77,25 @@ fn light_on(plan: Plan, sky: Sky, day: Int, position: Vector) -> Light {
   if sky.is_dark(position, day) { :shadowed } else { :sunlit }
 }
 
-// This is the leapfrog method, under which a coasting orbit doesn't drift in or out over the years.
+// Half of each day's push comes before its entry, and half after.
 fn next_entry(plan: Plan, sky: Sky, day: Int, latest: Entry) -> Entry {
-  velocity = latest.velocity + latest.half_kick()
-  entry = entry_for(plan, sky, day, Motion { position: latest.position + velocity, velocity })
-  Entry { ..entry, velocity: velocity + entry.half_kick() }
+  entry = entry_for(plan, sky, day, coast(latest.position, latest.velocity + latest.push * 0.5))
+  Entry { ..entry, velocity: entry.velocity + entry.push * 0.5 }
 }
 
-fn Entry.half_kick(self) -> Vector { (gravity(@position) + @push) * 0.5 }
+// A day under the sun's gravity alone. This is the leapfrog method, under which an orbit doesn't
+// drift in or out over the years.
+fn coast(position: Vector, velocity: Vector) -> Motion {
+  step = 1.0 / F64(steps_a_day)
+  var motion = Motion { position, velocity }
+  for _ in 0..steps_a_day {
+    motion.position += motion.velocity * (step / 2.0)
+    motion.velocity += gravity(motion.position) * step
+    motion.position += motion.velocity * (step / 2.0)
+  }
+
+  motion
+}
 
 fn gravity(position: Vector) -> Vector {
   squared = position.dot(position)

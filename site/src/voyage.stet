@@ -1,0 +1,78 @@
+// One toss of one parcel, worked out from beginning to end.
+import ./delivery { Label, Reading }
+import ./flight { Entry, Mishap }
+import ./parcels { Parcel }
+import ./plan { Plan }
+import ./units { km_per_au, mps_per_au_day }
+import ./vector { Vector }
+import ./worlds { World }
+
+// `log` and `readings` have an item for each day, and stop at a delivery.
+pub type Voyage {
+  pub readonly parcel: Parcel,
+  pub readonly plan: Plan,
+  pub readonly log: List<Entry>,
+  pub readonly readings: List<Reading>,
+  pub readonly label: Label,
+}
+  claim @log.size == @readings.size and @label.closest_day <= @label.arrival_day < @log.size
+
+pub fn Voyage.new(parcel: Parcel, plan: Plan) -> Voyage {
+  claim result.parcel == parcel and result.plan == plan
+  claim every day, entry in result.log {
+    flight.obeys_sunlight(entry, day, plan, parcels.chart(parcel).sky)
+  }
+
+  // The label is about the flight in the log, and the world that the parcel is addressed to.
+  claim result.label.arrival
+    == reading_of(result.log[result.label.arrival_day], parcel.world, result.label.arrival_day)
+  claim result.label.closest
+    == reading_of(result.log[result.label.closest_day], parcel.world, result.label.closest_day)
+  claim every day, entry in result.log {
+    result.label.closest.km <= reading_of(entry, parcel.world, day).km
+  }
+
+  claim result.is_delivered()
+    == (result.label.arrival.km <= parcels.terms(parcel).km
+      and result.label.arrival.mps <= parcels.terms(parcel).mps)
+
+  var log = flight.fly(plan, parcels.chart(parcel))
+  var readings = List<Reading>()
+  for day, entry in log { readings.push(reading_of(entry, parcel.world, day)) }
+
+  label = delivery.judge(readings, parcels.terms(parcel))
+  if label.verdict == :delivered {
+    log.truncate(label.arrival_day + 1)
+    readings.truncate(label.arrival_day + 1)
+  }
+
+  Voyage { parcel, plan, log, readings, label }
+}
+
+fn reading_of(entry: Entry, world: World, day: Int) -> Reading {
+  target = world.motion(day)
+  Reading {
+    km: rounded_up((entry.position - target.position).length() * km_per_au),
+    mps: rounded_up((entry.velocity - target.velocity).length() * mps_per_au_day),
+  }
+}
+
+// Rounding up never lets a miss pass for a delivery.
+fn rounded_up(amount: F64) -> Size {
+  amount.ceil().to_int(low: 0, high: 1 << 56) else panic("a reading isn't a number")
+}
+
+pub fn Voyage.last_day(self) -> Size { @log.size - 1 }
+
+pub fn Voyage.is_delivered(self) -> Bool { @label.verdict == :delivered }
+
+pub fn Voyage.mishap(self) -> Mishap? {
+  parcels.chart(@parcel).mishap_at(@log[@last_day()].position)
+}
+
+// Where the suitcase is at a time that may fall between two days of the log.
+pub fn Voyage.position(self, time: F64) -> Vector {
+  day = time.to_int_clamped(0, @last_day())
+  (from, to) = (@log[day].position, @log[min(day + 1, @last_day())].position)
+  from + (to - from) * (time - F64(day))
+}
