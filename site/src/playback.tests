@@ -1,0 +1,30 @@
+import ./plan { Plan }
+
+fn to_venus() -> Playback {
+  Playback(Voyage(:ice, Plan { speed: 800, heading: 150, tilt: -40, opens: 0, folds: 230 }))
+}
+
+test "a second of playback is as long as its speed says" {
+  var playback = to_venus()
+  playback.advance(1000, :month)
+  expect playback.day() == 30
+  playback.advance(500, :year)
+  expect playback.day() == 212 and playback.time() == 212.5 and playback.recorded is none
+}
+
+test "any frames at any speeds stop on the same arrival day" (
+  frames: List<(u8, Speed)>,
+  last: Speed,
+) {
+  var playback = to_venus()
+  for (milliseconds, speed) in frames { playback.advance(milliseconds, speed) }
+  while not playback.is_at_end() { playback.advance(17, last) }
+  expect playback.time() == 250.0 and playback.recorded?.arrival_day == 250
+}
+
+test "the label outlasts a rewind" {
+  var playback = to_venus()
+  playback.seek(9999)
+  playback.seek(-5)
+  expect playback.day() == 0 and playback.recorded?.arrival_day == 250
+}
