@@ -1,0 +1,17 @@
+import test_tabs { BrowserTab, css }
+
+import ./vector { Vector }
+
+// Reads SVG coordinates such as "12.5,-3.0".
+pub fn read_point(text: Str) -> Vector {
+  [x, y] = text.split(',').list().filter_map(it => it.to_float()) else panic("that isn't a point")
+  Vector { x, y }
+}
+
+// Where an element whose transform begins "translate(X,Y)" is drawn.
+pub fn place_of(tab: BrowserTab, selector: Str) -> Vector {
+  transform = tab.attribute(css(selector), "transform") else panic("it has no transform")
+  read_point((transform.strip_prefix("translate(") else "").cut(')').0)
+}
+
+pub fn is_at(point: Vector, x: F64, y: F64) -> Bool { (point - Vector { x, y }).length() < 0.5 }

@@ -1,0 +1,17 @@
+.shadow { fill: #05081a; opacity: 0.8; }
+.star { fill: #dfe6ff; opacity: 0.55; }
+
+.track { fill: none; stroke: #9fb0e0; stroke-opacity: 0.25; }
+.track.destination { stroke: var(--mint); stroke-opacity: 0.6; stroke-width: 1.5; }
+
+.name { fill: #aab6d8; font: italic 14px var(--font-heading); text-anchor: middle; }
+.name.destination { fill: var(--mint); font-size: 17px; font-weight: 700; }
+
+.bezel { fill: none; stroke: var(--brass); stroke-width: 14; }
+.graduations { fill: none; stroke: #5c4217; stroke-width: 6; stroke-dasharray: 0.15 1.85; }
+.graduations.major { stroke-width: 14; stroke-dasharray: 0.3 29.7; }
+
+@media (max-width: 600px) {
+  .name { font-size: 20px; }
+  .name.destination { font-size: 24px; }
+}
