@@ -17,8 +17,7 @@
   --shade: #b79cff;
   --coast: #8fc3f0;
   --mint: #7fe3b8;
+  --coral: #ff9580;
   --manila: #ecd7a4;
   --ink: #33260f;
 }
-
-body { background: radial-gradient(ellipse at 50% 35%, #141c40, var(--night) 70%) var(--night); color: var(--cream); }

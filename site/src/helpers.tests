@@ -15,3 +15,12 @@ pub fn place_of(tab: BrowserTab, selector: Str) -> Vector {
 }
 
 pub fn is_at(point: Vector, x: F64, y: F64) -> Bool { (point - Vector { x, y }).length() < 0.5 }
+
+const fields = ["Strength", "Direction", "Tilt", "Opens day", "Folds day"]
+
+pub fn enter(tab: BrowserTab, field: Str, text: Str) {
+  tab.type(field, text)
+  tab.press("enter")
+}
+
+pub fn settings(tab: BrowserTab) -> Text { fields.map(field => tab.value(field)).join(" ") }

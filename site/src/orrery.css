@@ -8,8 +8,7 @@
 .name.destination { fill: var(--mint); font-size: 17px; font-weight: 700; }
 
 .bezel { fill: none; stroke: var(--brass); stroke-width: 14; }
-.graduations { fill: none; stroke: #5c4217; stroke-width: 6; stroke-dasharray: 0.15 1.85; }
-.graduations.major { stroke-width: 14; stroke-dasharray: 0.3 29.7; }
+.graduation { stroke: #5c4217; stroke-width: 1.2; }
 
 @media (max-width: 600px) {
   .name { font-size: 20px; }

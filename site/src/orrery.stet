@@ -72,8 +72,13 @@ view Daylight() {
 
 view Bezel() {
   <circle class="bezel" r={rim + 7.0}/>
-  <circle class="graduations" r={rim + 4.0} pathLength="360"/>
-  <circle class="graduations major" r={rim + 7.0} pathLength="360"/>
+  for degrees in 0..360 by 3 {
+    <path
+      class="graduation"
+      d="M{rim} 0h{if degrees % 30 == 0 { 14 } else { 5 }}"
+      transform="rotate({degrees})"
+    />
+  }
 }
 
 // The glow reaches as far as the sun scorches.

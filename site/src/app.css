@@ -1,0 +1,27 @@
+.page {
+  min-height: 100dvh;
+  padding: 14px max(16px, 50vw - 780px) 32px;
+  background: radial-gradient(ellipse at 50% 400px, #161f47, var(--night) 70%);
+  color: var(--cream);
+}
+
+header { display: flex; flex-wrap: wrap; align-items: center; justify-content: space-between; gap: 10px 24px; margin-bottom: 12px; }
+h1 { font-size: 29px; letter-spacing: 0; }
+hgroup p { margin: 0; color: var(--faint); font: italic 16px var(--font-heading); }
+
+main {
+  display: grid;
+  grid-template: "controls stage papers" / 324px minmax(0, 1fr) 316px;
+  align-items: start;
+  gap: 20px;
+}
+.controls { grid-area: controls; }
+.stage { grid-area: stage; }
+
+@media (max-width: 1100px) {
+  main { grid-template: "controls stage" "papers papers" / 324px minmax(0, 1fr); }
+}
+
+@media (max-width: 740px) {
+  main { grid-template: "stage" "controls" "papers" / minmax(0, 1fr); }
+}

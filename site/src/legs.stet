@@ -1,0 +1,39 @@
+// Cuts a flight log into stretches that can each be drawn in one color.
+import ./flight { Entry }
+import ./sail { Light }
+import ./vector { Vector }
+
+// A leg ends on the day that the next one begins, so the lines join up.
+pub data Leg { key from: Int, to: Int, light: Light }
+
+// No leg is more than `longest` days long.
+pub fn legs_of(log: [Entry], longest: Int) -> List<Leg> {
+  var legs = List<Leg>(), from = 0
+  for day in 1..log.size {
+    light = log[from].light
+    if log[day].light != light or day - from >= longest or day == log.size - 1 {
+      legs.push(Leg { from, to: day, light })
+      from = day
+    }
+  }
+
+  legs
+}
+
+pub fn Leg.positions(self, log: [Entry]) -> List<Vector> {
+  log[@from..@to + 1].map(entry => entry.position)
+}
+
+test "legs cover every day once, in that day's light" (lights: List<Light>) {
+  log = lights.map(light => Entry {
+    position: Vector {},
+    velocity: Vector {},
+    light,
+    push: Vector {},
+  })
+
+  legs = legs_of(log, 3)
+  expect legs.flat_map(leg => List.filled(leg.to - leg.from, leg.light))
+    == lights[..max(lights.size - 1, 0)]
+  expect legs.all(leg => 1 <= leg.to - leg.from <= 3)
+}

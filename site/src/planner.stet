@@ -1,0 +1,98 @@
+// The suitcase's controls.
+import widgets/range_slider { Range }
+
+import ./courier
+import ./plan { Setting, max_throw }
+import ./sail { max_tilt }
+
+const delay_step = 10
+
+pub view Planner() {
+  <section class="suitcase" aria-label="The suitcase">
+    <fieldset>
+      <legend>"The throw"</legend>
+      <Slider setting={:speed} label="Strength" unit="m/s" low={0} high={max_throw} step={50}/>
+      <Slider setting={:heading} label="Direction" unit="°" low={-180} high={180} step={5}/>
+    </fieldset>
+    <fieldset>
+      <legend>"The sail"</legend>
+      <Slider setting={:tilt} label="Tilt" unit="°" low={-max_tilt} high={max_tilt} step={1}/>
+    </fieldset>
+    <fieldset>
+      <legend>"The timer"</legend>
+      <Timer/>
+    </fieldset>
+  </section>
+}
+
+view Slider(setting: Setting, label: Str, unit: Str, low: Int, high: Int, step: Int) {
+  <div>
+    <NumberField setting={setting} label={label} unit={unit}/>
+    <input
+      type="range"
+      aria-label="{label} slider"
+      min={low}
+      max={high}
+      step={step}
+      value={courier.plan.get(setting)}
+      on.input={courier.set(setting, value)}
+    />
+  </div>
+}
+
+// This waits for the whole number, since a half-typed day could push the other day along.
+view NumberField(setting: Setting, label: Str, unit: Str = "") {
+  <label class="figure">
+    <span>{label}</span>
+    <input
+      type="number"
+      aria-label={label}
+      value={courier.plan.get(setting)}
+      on.change={courier.set(setting, value)}
+    />
+    if not unit.is_empty() { <span class="unit">{unit}</span> }
+  </label>
+}
+
+view Timer() {
+  live planned = Range { low: courier.plan.opens, high: courier.plan.folds }
+
+  // The slider has to edit a var, so this one shadows the plan's days.
+  var days = @planned
+
+  task follow_plan {
+    restart on @planned
+
+    @days = @planned
+  }
+
+  <div class="ends">
+    <NumberField setting={:opens} label="Opens day"/>
+    <NumberField setting={:folds} label="Folds day"/>
+  </div>
+  <range_slider.Slider
+    aria-label="Days that the sail is open"
+    low_label="Opening slider"
+    high_label="Folding slider"
+    max={courier.chart.last_day}
+    step={5}
+    value={edit @days}
+    on.input={
+      if @days.low != @planned.low { courier.set(:opens, @days.low) }
+      if @days.high != @planned.high { courier.set(:folds, @days.high) }
+    }
+  />
+  <div class="ends">
+    <button class="small" disabled={courier.plan.opens == 0} on.click={courier.delay(-delay_step)}>
+      "Both earlier"
+    </button>
+    <span class="span">{(courier.plan.folds - courier.plan.opens).with_noun("day", "days")}</span>
+    <button
+      class="small"
+      disabled={courier.plan.folds == courier.chart.last_day}
+      on.click={courier.delay(delay_step)}
+    >
+      "Both later"
+    </button>
+  </div>
+}

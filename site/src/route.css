@@ -1,0 +1,17 @@
+polyline { fill: none; stroke-linecap: round; stroke-linejoin: round; }
+.folded { stroke: var(--coast); }
+.sunlit { stroke: var(--sunlight); }
+.shadowed { stroke: var(--shade); }
+
+.pencil polyline { stroke-width: 2.4; stroke-dasharray: 6 6; }
+/* A folded suitcase goes over the same ground again and again, which would smudge any dashes. */
+.pencil .folded { stroke-width: 1.4; stroke-dasharray: none; opacity: 0.8; }
+
+.pin { fill: var(--sunlight); font: italic 15px var(--font-heading); }
+.pin.folds { fill: var(--coast); }
+.pin.scorched, .pin.lost { fill: var(--coral); }
+.pin > * { stroke: #1a2450; stroke-width: 3; paint-order: stroke; }
+
+@media (max-width: 600px) {
+  .pin { font-size: 22px; }
+}

@@ -1,0 +1,45 @@
+// The suitcase's way across the chart.
+import ./drawing { Scale, moved_to }
+import ./flight { Chart }
+import ./legs { legs_of }
+import ./plan { Plan }
+import ./vector { Vector }
+
+// Where a plan would take the suitcase. Whether anyone will be there is left for the toss to show.
+pub view PencilLine(plan: Plan, chart: Chart) {
+  live scale = Scale(chart)
+  live log = flight.fly(plan, chart)
+
+  <g class="pencil">
+    for leg in legs_of(@log, @log.size) {
+      <polyline class={leg.light.name} points={@scale.points(leg.positions(@log))}/>
+    }
+  </g>
+  if plan.opens < plan.folds {
+    if @log.get(plan.opens) is some(entry) {
+      <Pin word="opens" point={@scale.point(entry.position)}/>
+    }
+    if @log.get(plan.folds) is some(entry) {
+      <Pin word="folds" point={@scale.point(entry.position)}/>
+    }
+  }
+  if @log.last() is some(entry) and chart.mishap_at(entry.position) is some(mishap) {
+    <Pin word={mishap.name} point={@scale.point(entry.position)}/>
+  }
+}
+
+view Pin(word: Literal, point: Vector) {
+  // The word goes on the side toward the middle, where the rim can't cut it off.
+  live is_on_right = point.x > 0.0
+
+  <g class="pin {word}" transform={moved_to(point)}>
+    <circle r="4.5"/>
+    <text
+      x={if @is_on_right { -10 } else { 10 }}
+      y="4"
+      text-anchor={if @is_on_right { "end" } else { "start" }}
+    >
+      {word}
+    </text>
+  </g>
+}
