@@ -1,7 +1,5 @@
-import ./courier
-import ./orrery { Orrery }
 import ./planner { Planner }
-import ./route { PencilLine }
+import ./stage { Stage }
 
 view Page() {
   <div class="page dark">
@@ -13,12 +11,7 @@ view Page() {
     </header>
     <main>
       <div class="controls"><Planner/></div>
-      <div class="stage">
-        <svg viewBox="-390 -390 780 780" role="img" aria-label="A chart of the solar system">
-          <Orrery parcel={courier.parcel} time={0.0}/>
-          <PencilLine plan={courier.plan} chart={courier.chart}/>
-        </svg>
-      </div>
+      <div class="stage" id="stage"><Stage/></div>
     </main>
   </div>
 }

@@ -24,3 +24,15 @@ pub fn enter(tab: BrowserTab, field: Str, text: Str) {
 }
 
 pub fn settings(tab: BrowserTab) -> Text { fields.map(field => tab.value(field)).join(" ") }
+
+// Sets the five fields, from text such as `settings` gives.
+pub fn set_plan(tab: BrowserTab, plan: Str) {
+  for i, word in plan.split(' ').list() { enter(tab, fields[i], word) }
+}
+
+pub fn toss_and_skip(tab: BrowserTab) {
+  tab.click("Toss the suitcase")
+  tab.click("Skip to the end")
+}
+
+pub fn text_of(tab: BrowserTab, selector: Str) -> Text { tab.texts(css(selector)).join(" | ") }

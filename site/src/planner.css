@@ -47,3 +47,5 @@ input[type="range"] { display: block; width: 100%; height: 22px; min-height: 0; 
 .ends { display: flex; align-items: center; justify-content: space-between; gap: 6px; }
 .ends button { border-color: #a87b4e; background: #0003; color: var(--cream); }
 .span { font-size: 13px; white-space: nowrap; }
+
+.toss { height: 46px; font: 700 19px var(--font-heading); }

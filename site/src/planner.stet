@@ -9,19 +9,22 @@ const delay_step = 10
 
 pub view Planner() {
   <section class="suitcase" aria-label="The suitcase">
-    <fieldset>
+    <fieldset disabled={courier.is_in_flight}>
       <legend>"The throw"</legend>
       <Slider setting={:speed} label="Strength" unit="m/s" low={0} high={max_throw} step={50}/>
       <Slider setting={:heading} label="Direction" unit="°" low={-180} high={180} step={5}/>
     </fieldset>
-    <fieldset>
+    <fieldset disabled={courier.is_in_flight}>
       <legend>"The sail"</legend>
       <Slider setting={:tilt} label="Tilt" unit="°" low={-max_tilt} high={max_tilt} step={1}/>
     </fieldset>
-    <fieldset>
+    <fieldset disabled={courier.is_in_flight}>
       <legend>"The timer"</legend>
       <Timer/>
     </fieldset>
+    <button class="primary toss" disabled={courier.is_in_flight} on.click={courier.toss()}>
+      if courier.is_in_flight { "Locked, and in flight" } else { "Toss the suitcase" }
+    </button>
   </section>
 }
 

@@ -1,9 +1,12 @@
 // The suitcase's way across the chart.
+import ./craft { Craft }
 import ./drawing { Scale, moved_to }
 import ./flight { Chart }
-import ./legs { legs_of }
+import ./legs { Leg, legs_of }
+import ./parcels
 import ./plan { Plan }
 import ./vector { Vector }
+import ./voyage { Voyage }
 
 // Where a plan would take the suitcase. Whether anyone will be there is left for the toss to show.
 pub view PencilLine(plan: Plan, chart: Chart) {
@@ -41,5 +44,31 @@ view Pin(word: Literal, point: Vector) {
     >
       {word}
     </text>
+  </g>
+}
+
+// The way that the suitcase has come by `time`, with the suitcase at its head.
+pub view Trail(voyage: Frozen<Voyage>, day: Size, time: F64) {
+  live scale = Scale(parcels.chart(voyage.parcel))
+
+  // The legs are short, so that each frame only has to redraw the last few days.
+  live legs = legs_of(voyage.log, 60)
+  live lines = @legs.map(leg => @scale.points(leg.positions(voyage.log)))
+  live finished = @legs.count(leg => leg.to <= day)
+  live position = voyage.position(time)
+
+  <g class="trail">
+    for i in 0..@finished {
+      <polyline class={@legs[i].light.name} points={@lines[i]}/>
+    }
+    if @legs.get(@finished) is some(leg) {
+      <polyline
+        class={leg.light.name}
+        points={@scale.points(Leg { ..leg, to: day }.positions(voyage.log) + [@position])}
+      />
+    }
+  </g>
+  <g class="traveler" transform={@scale.placement(@position)}>
+    <Craft tilt={voyage.plan.tilt} light={voyage.log[day].light}/>
   </g>
 }

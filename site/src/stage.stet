@@ -1,0 +1,97 @@
+// The chart, and the controls that play a voyage on it.
+import icons { Icon }
+
+import ./courier
+import ./orrery { Orrery }
+import ./playback { Speed }
+import ./route { PencilLine, Trail }
+import ./sail { Light }
+
+table describe(light: Light) -> Str {
+  :folded   => "Folded, no push"
+  :shadowed => "In shadow, no push"
+  :sunlit   => "Sailing"
+}
+
+pub view Stage() {
+  <div class="chart">
+    <svg
+      viewBox="-380 -380 760 760"
+      role="img"
+      aria-label="A chart of the route to {courier.parcel.world.title}"
+    >
+      <Orrery parcel={courier.parcel} time={courier.time}/>
+      if courier.watched is some(voyage) {
+        <Trail voyage={voyage} day={courier.day} time={courier.time}/>
+      } else {
+        <PencilLine plan={courier.plan} chart={courier.chart}/>
+      }
+    </svg>
+    <Calendar/>
+    <ul class="legend" aria-label="Colors of the route">
+      for light in Light.all { <li class={light.name}>{light.name}</li> }
+    </ul>
+  </div>
+  <Transport/>
+}
+
+view Calendar() {
+  <p class="calendar">
+    <b>"Day {courier.day}"</b>
+    if courier.watched is not none {
+      <span>"{(F64(courier.day) / 365.25).to_fixed(1)} years"</span>
+    } else {
+      <span>"At the station"</span>
+    }
+  </p>
+  if courier.watched is some(voyage) {
+    light = voyage.log[courier.day].light
+    <p class="light-now {light.name}">{describe(light)}</p>
+  }
+}
+
+view Transport() {
+  live last_day = courier.voyage?.last_day() else 0
+
+  <div class="transport">
+    <button
+      class="icon"
+      aria-label={if courier.is_playing { "Pause" } else { "Play" }}
+      disabled={courier.voyage is none}
+      on.click={courier.play_or_pause()}
+    >
+      <Icon name={if courier.is_playing { icons.pause } else { icons.play }}/>
+    </button>
+    <button
+      class="icon"
+      aria-label="Skip to the end"
+      disabled={courier.day == @last_day}
+      on.click={courier.skip_to_end()}
+    >
+      <Icon name={icons.skip_forward}/>
+    </button>
+    <input
+      type="range"
+      aria-label="Day of the voyage"
+      min="0"
+      max={@last_day}
+      disabled={courier.voyage is none}
+      value={courier.day}
+      on.input={courier.seek(value)}
+    />
+    <div class="speeds">
+      <div class="segmented" role="group" aria-label="Playback speed">
+        for speed in Speed.all {
+          <button
+            class="small"
+            aria-pressed={speed == courier.speed}
+            on.click={courier.set_speed(speed)}
+          >
+            {speed.title}
+          </button>
+        }
+      </div>
+      "a second"
+    </div>
+  </div>
+}
