@@ -21,3 +21,7 @@
   --manila: #ecd7a4;
   --ink: #33260f;
 }
+
+.panel { display: grid; gap: 8px; padding: 12px 16px 14px; border: 1px solid #2b3565; border-radius: 12px; background: var(--panel); }
+.panel h2 { margin: 0; color: var(--sunlight); font: italic 700 17px var(--font-heading); letter-spacing: 0; }
+.panel p { margin: 0; line-height: 1.4; }

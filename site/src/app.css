@@ -17,6 +17,7 @@ main {
 }
 .controls { grid-area: controls; }
 .stage { grid-area: stage; }
+.papers { grid-area: papers; display: grid; grid-template-columns: repeat(auto-fit, minmax(min(300px, 100%), 1fr)); align-items: start; gap: 12px; }
 
 @media (max-width: 1100px) {
   main { grid-template: "controls stage" "papers papers" / 324px minmax(0, 1fr); }

@@ -1,5 +1,7 @@
+import ./note { Note }
 import ./planner { Planner }
 import ./stage { Stage }
+import ./travel_label { TravelLabel }
 
 view Page() {
   <div class="page dark">
@@ -12,6 +14,7 @@ view Page() {
     <main>
       <div class="controls"><Planner/></div>
       <div class="stage" id="stage"><Stage/></div>
+      <div class="papers"><TravelLabel/><Note/></div>
     </main>
   </div>
 }

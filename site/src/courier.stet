@@ -21,6 +21,7 @@ pub live plan: Plan = @drafts.get(@parcel) else parcels.first_plan(@parcel)
 pub live voyage: Frozen<Voyage>? = @playback?.voyage
 pub live label = @playback?.recorded
 pub live is_in_flight = @playback is not none and @label is none
+pub live landed = if @is_in_flight { none } else { @voyage }
 pub live is_playing = @mode == :playing
 
 // The voyage that the chart is showing, and how far into it that is.

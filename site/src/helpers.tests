@@ -36,3 +36,6 @@ pub fn toss_and_skip(tab: BrowserTab) {
 }
 
 pub fn text_of(tab: BrowserTab, selector: Str) -> Text { tab.texts(css(selector)).join(" | ") }
+
+pub const to_mars = "800 60 35 70 650"
+pub const to_mars_express = "2200 90 40 40 550"

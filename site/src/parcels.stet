@@ -23,6 +23,15 @@ pub table brief(parcel: Parcel) -> Str {
   :cake      => "Sunlight is thin out here, and the trip takes years. A small change now is a long way later."
 }
 
+pub table thanks(parcel: Parcel) -> Str {
+  :marmalade => "Aunt Philippa has put the toast on."
+  :ice       => "The café is serving its first cold drink."
+  :sun_hat   => "Dr. Okonkwo can go outside at last."
+  :glove     => "The Night Clerk had the right one all along."
+  :comb      => "The comet has never looked so neat."
+  :cake      => "The Misses Piazzi say that it has improved with age."
+}
+
 pub table terms(parcel: Parcel) -> Terms {
   :marmalade => Terms { km: 15_000_000, mps: 2500 }
   :ice       => Terms { km: 10_000_000, mps: 2000 }

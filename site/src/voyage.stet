@@ -66,8 +66,33 @@ pub fn Voyage.last_day(self) -> Size { @log.size - 1 }
 
 pub fn Voyage.is_delivered(self) -> Bool { @label.verdict == :delivered }
 
-pub fn Voyage.mishap(self) -> Mishap? {
-  parcels.chart(@parcel).mishap_at(@log[@last_day()].position)
+fn Voyage.mishap(self) -> Mishap? { parcels.chart(@parcel).mishap_at(@log[@last_day()].position) }
+
+pub table Outcome | title: Str {
+  express         | "Express"
+  delivered       | "Delivered"
+  too_fast        | "Too fast"
+  too_far         | "Too far"
+  scorched        | "Scorched"
+  lost            | "Lost"
+}
+
+pub fn Outcome.is_delivery(self) -> Bool { self is :express | :delivered }
+
+// The word that's stamped on the label.
+pub fn Voyage.outcome(self) -> Outcome {
+  claim result.is_delivery() == @is_delivered()
+  claim (result == :express) == (@is_delivered() and @label.arrival_day <= @parcel.express_day)
+
+  if @is_delivered() {
+    return if @label.arrival_day <= @parcel.express_day { :express } else { :delivered }
+  }
+
+  match @mishap() {
+    some(:scorched) => :scorched
+    some(:lost) => :lost
+    none => if @label.verdict == :too_fast { :too_fast } else { :too_far }
+  }
 }
 
 // Where the suitcase is at a time that may fall between two days of the log.

@@ -1,0 +1,54 @@
+// The label on the suitcase, which is filled in when a voyage ends.
+import ./courier
+import ./parcels
+import ./wording
+
+pub view TravelLabel() {
+  live parcel = courier.parcel
+  live terms = parcels.terms(@parcel)
+  live label = courier.label
+
+  <section class="travel-label" aria-label="Travel label">
+    <h2>"By sunlight · Par soleil"</h2>
+    <p class="address">"{@parcel.recipient}," <br/> {@parcel.world.title}</p>
+    <p class="contents">{@parcel.contents}</p>
+    <dl>
+      <Line
+        title="Closest approach"
+        limit="at most {wording.distance(@terms.km)}"
+        entry={@label.map(it => "{wording.distance(it.closest.km)}, day {it.closest_day}")}
+        is_met={@label.map(it => @terms.is_close(it.closest))}
+      />
+      <Line
+        title="Speed of arrival"
+        limit="at most {wording.speed(@terms.mps)}"
+        entry={@label.map(it => wording.speed(it.arrival.mps))}
+        is_met={@label.map(it => @terms.is_gentle(it.arrival))}
+      />
+      <Line
+        title="Arrival day"
+        limit="by {courier.chart.last_day}, or {@parcel.express_day} for gold"
+        entry={@label.map(it => if it.verdict == :delivered {
+          "Day {it.arrival_day}"
+        } else {
+          "Not delivered"
+        })}
+      />
+    </dl>
+    if courier.landed?.outcome() is some(outcome) {
+      <strong class="postmark {outcome.name}">{outcome.title}</strong>
+    }
+  </section>
+}
+
+view Line(title: Str, limit: Str, entry: Text?, is_met: Bool? = none) {
+  <dt>{title} <small>{limit}</small></dt>
+  <dd>
+    <span class="entry">{entry else ""}</span>
+    match is_met {
+      some(true) => <span class="mark met" role="img" aria-label="within the limit">"✓"</span>
+      some(false) => <span class="mark" role="img" aria-label="over the limit">"✗"</span>
+      none => {}
+    }
+  </dd>
+}

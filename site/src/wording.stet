@@ -1,0 +1,46 @@
+// How a voyage's figures and its outcome are put into words.
+import ./parcels
+import ./units { km_per_au }
+import ./voyage { Voyage }
+
+// Both of these round up, so that a near miss never reads as if it had met the limit.
+pub fn distance(km: Size) -> Text {
+  tenths = km.ceil_div(100_000)
+  "{tenths / 10}.{tenths % 10} million km"
+}
+
+pub fn speed(mps: Size) -> Text {
+  hundredths = mps.ceil_div(10)
+  "{hundredths / 100}.{(hundredths % 100).zero_pad(2)} km/s"
+}
+
+pub fn remark(voyage: Voyage) -> Text {
+  parcel = voyage.parcel
+  match voyage.outcome() {
+    :express => "{parcels.thanks(parcel)} That was quick enough for a gold stamp."
+    :delivered =>
+      "{parcels.thanks(parcel)} For a gold stamp, deliver it by day {parcel.express_day}."
+    :too_fast =>
+      "It came close enough, but too fast to catch. Run alongside the orbit, and not across it."
+    :too_far => bearing(voyage)
+    :scorched => "It fell too near the sun on day {voyage.last_day()}. Fold the sail sooner."
+    :lost => "It left the chart on day {voyage.last_day()}, and the post goes no farther."
+  }
+}
+
+// Where the destination was at the closest approach, as seen from the suitcase.
+fn bearing(voyage: Voyage) -> Text {
+  day = voyage.label.closest_day
+  world = voyage.parcel.world
+  (here, there) = (voyage.log[day].position, world.motion(day).position)
+  lead = here.cross(there).atan2(here.dot(there)).to_degrees()
+  rise = (there.length() - here.length()) * km_per_au / 1e6
+  along = "{lead.abs().to_fixed(0)}° {if lead >= 0.0 { "ahead" } else { "behind" }}"
+  across = "{rise.abs().to_fixed(0)} million km {if rise >= 0.0 { "farther from" } else { "nearer to" }} the sun"
+  "At the closest approach, {world.title} was {along} and {across}."
+}
+
+expect distance(15_000_000) == "15.0 million km"
+expect distance(15_000_001) == "15.1 million km"
+expect speed(2000) == "2.00 km/s"
+expect speed(2001) == "2.01 km/s"
