@@ -1,3 +1,4 @@
+import ./gauges { Gauges }
 import ./note { Note }
 import ./planner { Planner }
 import ./stage { Stage }
@@ -14,7 +15,7 @@ view Page() {
     <main>
       <div class="controls"><Planner/></div>
       <div class="stage" id="stage"><Stage/></div>
-      <div class="papers"><TravelLabel/><Note/></div>
+      <div class="papers"><TravelLabel/><Note/><Gauges/></div>
     </main>
   </div>
 }

@@ -3,8 +3,10 @@ import ./craft { Craft }
 import ./drawing { Scale, moved_to }
 import ./flight { Chart }
 import ./legs { Leg, legs_of }
-import ./parcels
+import ./parcels { Parcel }
 import ./plan { Plan }
+import ./portraits { Portrait }
+import ./units { km_per_au }
 import ./vector { Vector }
 import ./voyage { Voyage }
 
@@ -70,5 +72,46 @@ pub view Trail(voyage: Frozen<Voyage>, day: Size, time: F64) {
   </g>
   <g class="traveler" transform={@scale.placement(@position)}>
     <Craft tilt={voyage.plan.tilt} light={voyage.log[day].light}/>
+  </g>
+}
+
+// How near to its destination the suitcase has to come.
+pub view Doorstep(parcel: Parcel, time: F64) {
+  live scale = Scale(parcels.chart(parcel))
+
+  <circle
+    class="doorstep"
+    r={@scale.length(F64(parcels.terms(parcel).km) / km_per_au)}
+    transform={moved_to(@scale.point(parcel.world.position(time)))}
+  />
+}
+
+// Where the suitcase and its destination were at the closest approach.
+pub view NearMiss(voyage: Frozen<Voyage>) {
+  live scale = Scale(parcels.chart(voyage.parcel))
+  live day = voyage.label.closest_day
+  live here = voyage.log[@day].position
+  live there = voyage.parcel.world.motion(@day).position
+
+  <g class="near-miss">
+    <Doorstep parcel={voyage.parcel} time={F64(@day)}/>
+    <polyline points={@scale.points([@here, @there])}/>
+    <g class="ghost" transform="{@scale.placement(@there)} scale(0.7)">
+      <Portrait world={voyage.parcel.world}/>
+    </g>
+    <Pin word="closest" point={@scale.point(@here)}/>
+  </g>
+}
+
+pub view Fireworks(voyage: Frozen<Voyage>) {
+  live scale = Scale(parcels.chart(voyage.parcel))
+
+  <g class="fireworks" transform={moved_to(@scale.point(voyage.log[voyage.last_day()].position))}>
+    <circle r="130"/>
+    <g>
+      for degrees in 0..360 by 20 {
+        <path d="M30 0h{if degrees % 40 == 0 { 16 } else { 7 }}" transform="rotate({degrees})"/>
+      }
+    </g>
   </g>
 }

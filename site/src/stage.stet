@@ -4,7 +4,7 @@ import icons { Icon }
 import ./courier
 import ./orrery { Orrery }
 import ./playback { Speed }
-import ./route { PencilLine, Trail }
+import ./route { Doorstep, Fireworks, NearMiss, PencilLine, Trail }
 import ./sail { Light }
 
 table describe(light: Light) -> Str {
@@ -21,10 +21,17 @@ pub view Stage() {
       aria-label="A chart of the route to {courier.parcel.world.title}"
     >
       <Orrery parcel={courier.parcel} time={courier.time}/>
+      <Doorstep parcel={courier.parcel} time={courier.time}/>
       if courier.watched is some(voyage) {
+        if voyage.is_delivered() and courier.day == voyage.last_day() {
+          <Fireworks voyage={voyage}/>
+        }
         <Trail voyage={voyage} day={courier.day} time={courier.time}/>
       } else {
         <PencilLine plan={courier.plan} chart={courier.chart}/>
+      }
+      if courier.landed is some(voyage) and not voyage.is_delivered() {
+        <NearMiss voyage={voyage}/>
       }
     </svg>
     <Calendar/>
@@ -74,7 +81,7 @@ view Transport() {
       type="range"
       aria-label="Day of the voyage"
       min="0"
-      max={@last_day}
+      max={courier.chart.last_day}
       disabled={courier.voyage is none}
       value={courier.day}
       on.input={courier.seek(value)}

@@ -1,6 +1,6 @@
 import test_tabs { BrowserTab, css, open_tab, wait }
 
-import ./helpers { enter, is_at, place_of, read_point, text_of, toss_and_skip }
+import ./helpers { enter, is_at, place_of, read_point, set_plan, text_of, to_mars, toss_and_skip }
 
 with test_tabs
 
@@ -73,4 +73,23 @@ test "the chart says when there's no push, and why" {
     tab.type("Day of the voyage", "{when}")
     expect text_of(tab, ".light-now") == words
   }
+}
+
+// On day 940 the suitcase is 1.3714 AU out at 261.52 degrees, and Mars is at 262.44.
+test "a miss stays marked on the chart while the next toss is planned" {
+  tab = open_tab("/")
+  toss_and_skip(tab)
+  set_plan(tab, to_mars)
+  expect is_at(place_of(tab, ".pin.closest"), -38.4, 257.4)
+  expect is_at(place_of(tab, ".near-miss .ghost"), -38.0, 286.7)
+  expect tab.count(css(".fireworks")) == 0
+
+  toss_and_skip(tab)
+  expect tab.count(css(".near-miss")) == 0 and tab.count(css(".fireworks")) == 1
+}
+
+test "the ring round Mars is 15 million km in radius" {
+  tab = open_tab("/")
+  expect place_of(tab, ".doorstep") == place_of(tab, ".world.mars")
+  expect (tab.attribute(css(".doorstep"), "r") else "").starts_with("19.0")
 }

@@ -1,0 +1,26 @@
+import test_tabs { BrowserTab, css, open_tab }
+
+import ./helpers { is_at, read_point, text_of }
+import ./vector { Vector }
+
+with test_tabs
+
+fn point_on_day(tab: BrowserTab, gauge: Int, day: Int) -> Vector {
+  points = tab.attribute(css(".gauge:nth-child({gauge}) polyline"), "points") else ""
+  read_point(points.split(' ').list()[day])
+}
+
+// A separate integration gives 193.28 million km and 22.287 km/s on day 300, and 1.34 km/s on day
+// 940.
+test "the gauges show the day's figures, and no more of the voyage than has been flown" {
+  tab = open_tab("/")
+  tab.click("Toss the suitcase")
+  tab.type("Day of the voyage", "300")
+  expect text_of(tab, ".gauge b") == "193.3 million km | 22.29 km/s"
+  expect is_at(point_on_day(tab, 1, 300), 57.5, 9.1)
+    and is_at(point_on_day(tab, 2, 940), 180.3, 40.7)
+  expect tab.attribute(css(".gauge:first-child .goal"), "y") == "36"
+
+  tab.type("Day of the voyage", "365")
+  expect tab.attribute(css(".gauge:first-child .so-far"), "width") == "70"
+}
