@@ -131,7 +131,7 @@ view Globe(world: World, position: Vector, scale: Scale, is_destination: Bool) {
       class="name"
       class.destination={is_destination}
       transform={moved_to(scale.point(position))}
-      y={@radius + 16.0}
+      y={if is_destination { 36.0 } else { @radius + 16.0 }}
     >
       {world.title}
     </text>

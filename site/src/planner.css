@@ -25,6 +25,9 @@
 fieldset { display: grid; gap: 6px; min-width: 0; margin: 0; padding: 0; border: 0; }
 legend { margin-bottom: 4px; color: var(--sunlight); font: italic 700 17px var(--font-heading); }
 
+.throw { display: grid; grid-template-columns: auto minmax(0, 1fr); align-items: center; gap: 0 14px; }
+.throw > :global(svg) { grid-row: span 2; }
+
 .figure { display: flex; align-items: center; gap: 5px; font-weight: 400; white-space: nowrap; }
 .figure > :first-child { flex: 1; }
 .unit { width: 22px; font-size: 12px; }

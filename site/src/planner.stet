@@ -2,6 +2,7 @@
 import widgets/range_slider { Range }
 
 import ./courier
+import ./dials { SailDiagram, ThrowDial }
 import ./plan { Setting, max_throw }
 import ./sail { max_tilt }
 
@@ -11,11 +12,15 @@ pub view Planner() {
   <section class="suitcase" aria-label="The suitcase">
     <fieldset disabled={courier.is_in_flight}>
       <legend>"The throw"</legend>
-      <Slider setting={:speed} label="Strength" unit="m/s" low={0} high={max_throw} step={50}/>
-      <Slider setting={:heading} label="Direction" unit="°" low={-180} high={180} step={5}/>
+      <div class="throw">
+        <ThrowDial/>
+        <Slider setting={:speed} label="Strength" unit="m/s" low={0} high={max_throw} step={50}/>
+        <Slider setting={:heading} label="Direction" unit="°" low={-180} high={180} step={5}/>
+      </div>
     </fieldset>
     <fieldset disabled={courier.is_in_flight}>
       <legend>"The sail"</legend>
+      <SailDiagram tilt={courier.plan.tilt}/>
       <Slider setting={:tilt} label="Tilt" unit="°" low={-max_tilt} high={max_tilt} step={1}/>
     </fieldset>
     <fieldset disabled={courier.is_in_flight}>

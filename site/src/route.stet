@@ -70,7 +70,7 @@ pub view Trail(voyage: Frozen<Voyage>, day: Size, time: F64) {
       />
     }
   </g>
-  <g class="traveler" transform={@scale.placement(@position)}>
+  <g class="traveler" transform="{@scale.placement(@position)} scale(1.35)">
     <Craft tilt={voyage.plan.tilt} light={voyage.log[day].light}/>
   </g>
 }

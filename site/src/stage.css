@@ -1,10 +1,10 @@
 .chart { position: relative; }
-.chart > svg { display: block; width: min(100%, max(100dvh - 176px, 400px)); margin: auto; }
+.chart > svg { display: block; width: min(100%, max(100dvh - 164px, 400px)); margin: auto; }
 
 .calendar, .light-now, .legend { position: absolute; margin: 0; }
 .calendar { top: 0; left: 0; display: grid; color: var(--faint); }
 .calendar b { color: var(--cream); font: 700 24px/1.1 var(--font-typed); }
-.light-now { top: 0; right: 0; width: 5.2em; font: italic 17px/1.2 var(--font-heading); text-align: right; }
+.light-now { top: 0; right: 0; width: 4.6em; font: italic 17px/1.2 var(--font-heading); text-align: right; }
 .legend { bottom: 0; left: 0; padding: 0; font-size: 13px; list-style: none; }
 .legend li { margin: 0; }
 .legend li::before { content: ""; display: inline-block; width: 14px; margin-right: 6px; border-top: 3px solid; vertical-align: middle; }

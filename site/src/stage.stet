@@ -16,7 +16,7 @@ table describe(light: Light) -> Str {
 pub view Stage() {
   <div class="chart">
     <svg
-      viewBox="-380 -380 760 760"
+      viewBox="-386 -386 772 772"
       role="img"
       aria-label="A chart of the route to {courier.parcel.world.title}"
     >
