@@ -9,7 +9,7 @@ header { display: flex; flex-wrap: wrap; align-items: center; justify-content: s
 h1 { font-size: 29px; letter-spacing: 0; }
 hgroup p { margin: 0; color: var(--faint); font: italic 16px var(--font-heading); }
 
-main {
+.desk {
   display: grid;
   grid-template: "controls stage papers" / 324px minmax(0, 1fr) 316px;
   align-items: start;
@@ -20,9 +20,9 @@ main {
 .papers { grid-area: papers; display: grid; grid-template-columns: repeat(auto-fit, minmax(min(300px, 100%), 1fr)); align-items: start; gap: 12px; }
 
 @media (max-width: 1100px) {
-  main { grid-template: "controls stage" "papers papers" / 324px minmax(0, 1fr); }
+  .desk { grid-template: "controls stage" "papers papers" / 324px minmax(0, 1fr); }
 }
 
 @media (max-width: 740px) {
-  main { grid-template: "stage" "controls" "papers" / minmax(0, 1fr); }
+  .desk { grid-template: "stage" "controls" "papers" / minmax(0, 1fr); }
 }

@@ -1,7 +1,10 @@
+import widgets/tabs
+
 import ./gauges { Gauges }
 import ./note { Note }
 import ./planner { Planner }
 import ./stage { Stage }
+import ./stamps { Stamps }
 import ./travel_label { TravelLabel }
 
 view Page() {
@@ -11,11 +14,14 @@ view Page() {
         <h1>"The Suitcase Solar Sail"</h1>
         <p>"Set it, toss it, and leave the rest to sunlight."</p>
       </hgroup>
+      <Stamps/>
     </header>
     <main>
-      <div class="controls"><Planner/></div>
-      <div class="stage" id="stage"><Stage/></div>
-      <div class="papers"><TravelLabel/><Note/><Gauges/></div>
+      <tabs.Panel id="parcels" class="desk">
+        <div class="controls"><Planner/></div>
+        <div class="stage" id="stage"><Stage/></div>
+        <div class="papers"><TravelLabel/><Note/><Gauges/></div>
+      </tabs.Panel>
     </main>
   </div>
 }

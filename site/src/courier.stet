@@ -1,4 +1,7 @@
 // The page's state: which parcel is in hand, how its suitcase is set, and its latest toss.
+import storage
+
+import ./history { Histories }
 import ./parcels { Parcel }
 import ./plan { Plan, Setting }
 import ./playback { Playback, Speed }
@@ -16,8 +19,15 @@ var drafts = Map<Parcel, Plan>()
 var playback: Playback? = none
 var mode = Mode.planning
 
+live saved = storage.slot("histories", Histories {})
+pub live histories = @saved.value
+pub live history = @histories.about(@parcel)
+
 pub live chart = parcels.chart(@parcel)
-pub live plan: Plan = @drafts.get(@parcel) else parcels.first_plan(@parcel)
+
+pub live plan: Plan =
+  @drafts.get(@parcel) else @history.recent.first()?.plan else parcels.first_plan(@parcel)
+
 pub live voyage: Frozen<Voyage>? = @playback?.voyage
 pub live label = @playback?.recorded
 pub live is_in_flight = @playback is not none and @label is none
@@ -28,6 +38,15 @@ pub live is_playing = @mode == :playing
 pub live watched = if @mode == :planning { none } else { @voyage }
 pub live time = if @mode == :planning { 0.0 } else { @playback?.time() else 0.0 }
 pub live day = if @mode == :planning { 0 } else { @playback?.day() else 0 }
+
+// A toss can't be taken back, so one that's in flight is finished and recorded first.
+pub fn pick_up(chosen: Parcel) {
+  if chosen == @parcel { return }
+  skip_to_end()
+  @parcel = chosen
+  @playback = none
+  @mode = :planning
+}
 
 pub fn adopt(chosen: Plan) {
   if @is_in_flight { return }
@@ -41,6 +60,9 @@ pub fn delay(days: Int) { adopt(@plan.delayed(days, @chart.last_day)) }
 
 pub fn toss() {
   if @is_in_flight { return }
+
+  // Without a draft, the plan on show would follow a toss in another tab.
+  adopt(@plan)
   @playback = Playback(Voyage(@parcel, @plan))
   @mode = :playing
 }
@@ -75,8 +97,11 @@ task play {
 }
 
 fn move_clock(move: fn(edit Playback)) {
+  was_in_flight = @is_in_flight
   if edit @playback is some(playback) {
     move(edit playback)
     if playback.is_at_end() { @mode = :paused }
   }
+
+  if was_in_flight and @landed is some(landed) { @saved.change(it => it.add(landed)) }
 }

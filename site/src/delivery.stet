@@ -1,7 +1,9 @@
 // Decides from each day's distance and relative speed whether a parcel is delivered, and when.
+import json { Json }
 
 // How far the suitcase is from its destination, and how fast it's moving relative to it.
 pub data Reading { km: Size, mps: Size }
+pub Reading is Json
 
 // The most that the recipient can manage, in kilometers and in meters a second.
 pub data Terms { km: Size, mps: Size }
@@ -21,6 +23,8 @@ pub data Label {
   closest_day: Size,
   closest: Reading,
 }
+
+pub Label is Json
 
 // `readings` has one for each day from the toss.
 pub fn judge(readings: [Reading], terms: Terms) -> Label {

@@ -39,3 +39,5 @@ pub fn text_of(tab: BrowserTab, selector: Str) -> Text { tab.texts(css(selector)
 
 pub const to_mars = "800 60 35 70 650"
 pub const to_mars_express = "2200 90 40 40 550"
+
+pub fn pick(tab: BrowserTab, world: Str) { tab.click(css(".stamp b", text: world)) }

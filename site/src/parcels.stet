@@ -1,4 +1,6 @@
 // The courier's round: what goes where, and on what terms.
+import json { Json }
+
 import ./delivery { Terms }
 import ./flight { Chart }
 import ./plan { Plan }
@@ -13,6 +15,8 @@ pub table Parcel | world: World   | contents: Str             | recipient: Str  
   comb           | :comet         | "A comb for the tail"     | "The Lamplighter"     | 1100
   cake           | :ceres         | "A fruit cake (it keeps)" | "The Misses Piazzi"   | 2200
 }
+
+pub Parcel is Json
 
 pub table brief(parcel: Parcel) -> Str {
   :marmalade => "Tilt the sail forward to wind outward. Fold it when the pencil line rests on the orbit of Mars."

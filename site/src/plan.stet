@@ -1,4 +1,6 @@
 // What the player decides before a toss. None of it can change afterward.
+import json { Json }
+
 import ./sail { Tilt, max_tilt }
 
 pub const max_throw = 3000
@@ -15,6 +17,8 @@ pub type Day = Int where 0 <= it <= max_day
 
 pub data Plan { speed: ThrowSpeed, heading: Heading, tilt: Tilt, opens: Day, folds: Day }
   where opens <= folds
+
+pub Plan is Json
 
 pub type Setting = speed | heading | tilt | opens | folds
 

@@ -1,4 +1,6 @@
 // One toss of one parcel, worked out from beginning to end.
+import json { Json }
+
 import ./delivery { Label, Reading }
 import ./flight { Entry, Mishap }
 import ./parcels { Parcel }
@@ -76,6 +78,8 @@ pub table Outcome | title: Str {
   scorched        | "Scorched"
   lost            | "Lost"
 }
+
+pub Outcome is Json
 
 pub fn Outcome.is_delivery(self) -> Bool { self is :express | :delivered }
 

@@ -1,0 +1,68 @@
+import test_tabs { css, open_tab, wait }
+
+import ./helpers {
+  enter, pick, set_plan, settings, text_of, to_mars, to_mars_express, toss_and_skip,
+}
+
+with test_tabs
+
+test "each parcel has its own address, terms and settings" {
+  tab = open_tab("/")
+  enter(tab, "Tilt", "10")
+  toss_and_skip(tab)
+  pick(tab, "Ceres")
+  expect settings(tab) == "500 0 35 20 2000" and tab.value("Folding slider") == "2000"
+  expect tab.has_text(css(".address"), "The Misses Piazzi") and tab.is_visible("at most 1.50 km/s")
+  expect tab.count(css(".postmark, .near-miss, .trail, .gauges")) == 0
+  pick(tab, "Mars")
+  expect settings(tab) == "500 30 10 20 520"
+}
+
+test "a stamp keeps the earliest delivery, and a reload keeps it and the last toss's settings" {
+  tab = open_tab("/")
+  for (plan, stamp) in [
+    (to_mars, "✓ Day 762"),
+    (to_mars_express, "★ Day 638"),
+    (to_mars, "★ Day 638"),
+    ("0 0 0 0 0", "★ Day 638"),
+  ] {
+    set_plan(tab, plan)
+    toss_and_skip(tab)
+    tab.reload()
+    expect text_of(tab, ".stamp:not(.waiting) small") == stamp and settings(tab) == plan
+  }
+}
+
+test "picking up another parcel finishes the toss that's in flight, but the same one doesn't" {
+  tab = open_tab("/")
+  set_plan(tab, to_mars)
+  tab.click("Toss the suitcase")
+  pick(tab, "Mars")
+  expect tab.is_visible("Pause") and tab.count(css(".stamp.delivered")) == 0
+  pick(tab, "Venus")
+  wait(1s)
+  expect text_of(tab, ".stamp.delivered b") == "Mars" and tab.is_visible("Day 0")
+}
+
+test "two tabs that fly at the same time both earn their stamps" {
+  (first, second) = (open_tab("/"), open_tab("/"))
+  set_plan(first, to_mars)
+  pick(second, "Venus")
+  set_plan(second, "800 150 -40 0 230")
+  for tab in [first, second] {
+    tab.click("3 yr")
+    tab.click("Toss the suitcase")
+  }
+
+  wait(2s)
+  expect text_of(first, ".stamp:not(.waiting) small") == "✓ Day 762 | ★ Day 250"
+}
+
+test "a damaged save doesn't stop the game" {
+  tab = open_tab("/")
+  tab.store(:local, "histories", "[1, 2")
+  tab.reload()
+  set_plan(tab, to_mars)
+  toss_and_skip(tab)
+  expect text_of(tab, ".stamp.delivered b") == "Mars"
+}
