@@ -11,18 +11,19 @@ hgroup p { margin: 0; color: var(--faint); font: italic 16px var(--font-heading)
 
 .desk {
   display: grid;
-  grid-template: "controls stage papers" / 324px minmax(0, 1fr) 316px;
+  grid-template: "controls stage papers" "log log log" / 324px minmax(0, 1fr) 316px;
   align-items: start;
   gap: 20px;
 }
 .controls { grid-area: controls; }
+.log { grid-area: log; }
 .stage { grid-area: stage; }
 .papers { grid-area: papers; display: grid; grid-template-columns: repeat(auto-fit, minmax(min(300px, 100%), 1fr)); align-items: start; gap: 12px; }
 
 @media (max-width: 1100px) {
-  .desk { grid-template: "controls stage" "papers papers" / 324px minmax(0, 1fr); }
+  .desk { grid-template: "controls stage" "papers papers" "log log" / 324px minmax(0, 1fr); }
 }
 
 @media (max-width: 740px) {
-  .desk { grid-template: "stage" "controls" "papers" / minmax(0, 1fr); }
+  .desk { grid-template: "stage" "controls" "papers" "log" / minmax(0, 1fr); }
 }

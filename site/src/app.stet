@@ -1,6 +1,7 @@
 import widgets/tabs
 
 import ./gauges { Gauges }
+import ./logbook { Logbook }
 import ./note { Note }
 import ./planner { Planner }
 import ./stage { Stage }
@@ -21,6 +22,7 @@ view Page() {
         <div class="controls"><Planner/></div>
         <div class="stage" id="stage"><Stage/></div>
         <div class="papers"><TravelLabel/><Note/><Gauges/></div>
+        <div class="log"><Logbook/></div>
       </tabs.Panel>
     </main>
   </div>

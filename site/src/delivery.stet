@@ -1,9 +1,11 @@
 // Decides from each day's distance and relative speed whether a parcel is delivered, and when.
+import fields { Fields }
 import json { Json }
 
 // How far the suitcase is from its destination, and how fast it's moving relative to it.
 pub data Reading { km: Size, mps: Size }
 pub Reading is Json
+pub Reading is Fields
 
 // The most that the recipient can manage, in kilometers and in meters a second.
 pub data Terms { km: Size, mps: Size }
@@ -25,6 +27,7 @@ pub data Label {
 }
 
 pub Label is Json
+pub Label is Fields
 
 // `readings` has one for each day from the toss.
 pub fn judge(readings: [Reading], terms: Terms) -> Label {

@@ -1,4 +1,5 @@
 // What's remembered of the tosses that have been made.
+import fields { Fields }
 import json { Json }
 
 import ./delivery { Label }
@@ -10,6 +11,7 @@ pub const tosses_kept = 8
 
 pub data Toss { number: Int, plan: Plan, label: Label, outcome: Outcome }
 pub Toss is Json
+pub Toss is Fields
 
 // One parcel's latest tosses, newest first, and its earliest delivery.
 pub type History { pub readonly recent: List<Toss> = [], pub readonly best: Toss? = none }

@@ -1,4 +1,5 @@
 // What the player decides before a toss. None of it can change afterward.
+import fields { Fields }
 import json { Json }
 
 import ./sail { Tilt, max_tilt }
@@ -19,6 +20,7 @@ pub data Plan { speed: ThrowSpeed, heading: Heading, tilt: Tilt, opens: Day, fol
   where opens <= folds
 
 pub Plan is Json
+pub Plan is Fields
 
 pub type Setting = speed | heading | tilt | opens | folds
 

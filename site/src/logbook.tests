@@ -1,0 +1,31 @@
+import test_tabs { css, open_tab, wait }
+
+import ./helpers { set_plan, settings, text_of, to_mars, toss_and_skip }
+
+with test_tabs
+
+test "each toss gets one row, however often it's replayed" {
+  tab = open_tab("/")
+  expect tab.has_text(css(".logbook"), "will be kept here")
+  toss_and_skip(tab)
+  set_plan(tab, to_mars)
+  toss_and_skip(tab)
+  tab.click("3 yr")
+  tab.click("Play")
+  wait(1s)
+  expect text_of(tab, "tbody td")
+    == "No. 2 | Delivered | 800 m/s at 60° | 35° | 70 to 650 | 3.1 million km | 0.83 km/s | 762 | Use again"
+      + " | No. 1 | Too far | 500 m/s at 30° | 35° | 20 to 520 | 23.1 million km | 1.35 km/s | 940 | Use again"
+}
+
+test "the earliest delivery outlasts later misses, and can be used again" {
+  tab = open_tab("/")
+  set_plan(tab, to_mars)
+  toss_and_skip(tab)
+  set_plan(tab, "0 0 0 0 0")
+  for _ in 0..9 { toss_and_skip(tab) }
+  expect tab.texts(css("tbody td:first-child"))
+    == [10, 9, 8, 7, 6, 5, 4, 3, 1].map(it => "No. {it}")
+  tab.click("Use again: toss 1")
+  expect settings(tab) == to_mars
+}
