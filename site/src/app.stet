@@ -1,9 +1,11 @@
 import widgets/tabs
+import widgets/toasts
 
 import ./gauges { Gauges }
 import ./logbook { Logbook }
 import ./note { Note }
 import ./planner { Planner }
+import ./sharing { ShareButton }
 import ./stage { Stage }
 import ./stamps { Stamps }
 import ./travel_label { TravelLabel }
@@ -19,11 +21,15 @@ view Page() {
     </header>
     <main>
       <tabs.Panel id="parcels" class="desk">
-        <div class="controls"><Planner/></div>
+        <div class="controls">
+          <Planner/>
+          <div class="extras"><ShareButton/></div>
+        </div>
         <div class="stage" id="stage"><Stage/></div>
         <div class="papers"><TravelLabel/><Note/><Gauges/></div>
         <div class="log"><Logbook/></div>
       </tabs.Panel>
     </main>
+    <toasts.ToastList/>
   </div>
 }
