@@ -15,6 +15,7 @@ type Mode = planning | playing | paused
 
 pub var parcel = Parcel.marmalade
 pub var speed = Speed.season
+pub var voyage: Frozen<Voyage>? = none
 var drafts = Map<Parcel, Plan>()
 var playback: Playback? = none
 var mode = Mode.planning
@@ -28,7 +29,6 @@ pub live chart = parcels.chart(@parcel)
 pub live plan: Plan =
   @drafts.get(@parcel) else @history.recent.first()?.plan else parcels.first_plan(@parcel)
 
-pub live voyage: Frozen<Voyage>? = @playback?.voyage
 pub live label = @playback?.recorded
 pub live is_in_flight = @playback is not none and @label is none
 pub live landed = if @is_in_flight { none } else { @voyage }
@@ -44,6 +44,7 @@ pub fn pick_up(chosen: Parcel) {
   if chosen == @parcel { return }
   skip_to_end()
   @parcel = chosen
+  @voyage = none
   @playback = none
   @mode = :planning
 }
@@ -63,7 +64,9 @@ pub fn toss() {
 
   // Without a draft, the plan on show would follow a toss in another tab.
   adopt(@plan)
-  @playback = Playback(Voyage(@parcel, @plan))
+  tossed = Voyage(@parcel, @plan)
+  @playback = Playback(tossed)
+  @voyage = Frozen.of(tossed)
   @mode = :playing
 }
 

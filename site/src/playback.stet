@@ -12,38 +12,57 @@ pub table Speed | days_a_second: Int | title: Str {
 // The clock counts thousandths of a day, so a millisecond is a whole number of ticks at any speed.
 const ticks_a_day = 1000
 
+// This changes at every frame, so it leaves out the voyage's long log.
 pub type Playback {
-  pub readonly voyage: Frozen<Voyage>,
-  // The label is filled in when the clock first reaches the end, and stays through any replay.
-  pub readonly recorded: Label? = none,
+  label: Label,
+  last_day: Size,
   ticks: Int = 0,
+  // This is filled in when the clock first reaches the end, and stays through any replay.
+  pub readonly recorded: Label? = none,
 }
   // However the voyage was played, paused or wound about, what's recorded is its own label.
-  claim if @recorded is some(label) { label == @voyage.label }
-  claim 0 <= @ticks <= @voyage.last_day() * ticks_a_day
+  claim if @recorded is some(recorded) { recorded == @label }
+  claim 0 <= @ticks <= @last_day * ticks_a_day
 
-pub fn Playback.new(take voyage: Voyage) -> Playback { Playback { voyage: Frozen.of(voyage) } }
+pub fn Playback.new(voyage: Voyage) -> Playback {
+  Playback { label: voyage.label, last_day: voyage.last_day() }
+}
 
 pub fn Playback.day(self) -> Size { @ticks / ticks_a_day }
 pub fn Playback.time(self) -> F64 { F64(@ticks) / F64(ticks_a_day) }
-pub fn Playback.is_at_end(self) -> Bool { @day() == @voyage.last_day() }
+pub fn Playback.is_at_end(self) -> Bool { @day() == @last_day }
 
 pub fn Playback.advance(edit self, milliseconds: u16, speed: Speed) {
-  claim identical(@voyage, old @voyage)
-  claim if @is_at_end() { @recorded == @voyage.label } else { @recorded == old @recorded }
+  claim @label == old @label and @last_day == old @last_day
+  claim if @is_at_end() { @recorded == @label } else { @recorded == old @recorded }
   claim milliseconds == 0 or @is_at_end() or @ticks > old @ticks
 
   @move_to(@ticks + Int(milliseconds) * speed.days_a_second)
 }
 
 pub fn Playback.seek(edit self, day: Int) {
-  claim identical(@voyage, old @voyage)
-  claim if day >= @voyage.last_day() { @recorded == @voyage.label }
+  claim @label == old @label and @last_day == old @last_day
+  claim if day >= @last_day { @recorded == @label }
 
-  @move_to(day.clamp(0, @voyage.last_day()) * ticks_a_day)
+  @move_to(day.clamp(0, @last_day) * ticks_a_day)
 }
 
 fn Playback.move_to(edit self, ticks: Int) {
-  @ticks = ticks.clamp(0, @voyage.last_day() * ticks_a_day)
-  if @is_at_end() { @recorded = @voyage.label }
+  @ticks = ticks.clamp(0, @last_day * ticks_a_day)
+  if @is_at_end() { @recorded = @label }
+}
+
+// The page plays one frame at a time. This plays any number, so that a claim can cover them all.
+pub fn played(voyage: Voyage, frames: [(u16, Speed)]) -> Playback {
+  // Changing the speed, even at every frame, never changes the recorded arrival day.
+  claim if result.recorded is some(label) { label.arrival_day == voyage.label.arrival_day }
+
+  var playback = Playback(voyage)
+  for (milliseconds, speed) in frames {
+    invariant playback.label == voyage.label
+
+    playback.advance(milliseconds, speed)
+  }
+
+  playback
 }
