@@ -2,6 +2,7 @@ import widgets/tabs
 import widgets/toasts
 
 import ./gauges { Gauges }
+import ./help { HelpButton }
 import ./logbook { Logbook }
 import ./note { Note }
 import ./planner { Planner }
@@ -11,7 +12,7 @@ import ./stamps { Stamps }
 import ./travel_label { TravelLabel }
 
 view Page() {
-  <div class="page dark">
+  <div class="page dark" on.keydown={help.press(event)}>
     <header>
       <hgroup>
         <h1>"The Suitcase Solar Sail"</h1>
@@ -23,7 +24,7 @@ view Page() {
       <tabs.Panel id="parcels" class="desk">
         <div class="controls">
           <Planner/>
-          <div class="extras"><ShareButton/></div>
+          <div class="extras"><HelpButton/><ShareButton/></div>
         </div>
         <div class="stage" id="stage"><Stage/></div>
         <div class="papers"><TravelLabel/><Note/><Gauges/></div>

@@ -1,6 +1,6 @@
 import test_tabs { css, open_tab }
 
-import ./helpers { is_at, place_of }
+import ./helpers { is_at, pick, place_of, toss_and_skip }
 
 with test_tabs
 
@@ -10,4 +10,37 @@ test "the worlds start in their places" {
   expect is_at(place_of(tab, ".world.station"), 189.7, 0.0)
   expect is_at(place_of(tab, ".world.mars"), -185.9, -221.5)
   expect tab.texts(css(".name.destination")) == ["Mars"]
+}
+
+test "the keys toss, pause and skip, and a second T doesn't toss twice" {
+  tab = open_tab("/")
+  for key in ["p", "s"] { tab.press(key) }
+  expect tab.is_visible("At the station")
+  for key in ["t", "p", "t"] { tab.press(key) }
+  expect tab.is_visible("Play") and tab.is_visible("Locked, and in flight")
+  tab.press("s")
+  expect tab.is_visible("Day 1460") and tab.count(css("tbody tr")) == 1
+}
+
+test "the handbook opens and closes" {
+  tab = open_tab("/")
+  tab.click("How to play")
+  expect tab.count(css("dialog")) == 1
+  tab.click("Back to the station")
+  expect tab.count(css("dialog")) == 0
+}
+
+test "the page fits a phone or a tablet, and a toss brings the chart into view" {
+  tab = open_tab("/")
+  tab.resize(each(340, 760, 1120), 700)
+  pick(tab, "Ceres")
+  toss_and_skip(tab)
+  expect not tab.overflows_horizontally(css("html"))
+  expect not tab.overflows_horizontally(css(".suitcase"))
+  expect tab.bounding_box(css(".chart")).y > -1.0
+}
+
+test "clicking about at random breaks nothing" {
+  set_time_limit(120s)
+  open_tab("/").run_random_steps(150)
 }

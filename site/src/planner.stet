@@ -8,6 +8,12 @@ import ./sail { max_tilt }
 
 const delay_step = 10
 
+// On a phone, the chart is above the controls and may be out of sight.
+fn toss() {
+  courier.toss()
+  Window.scroll_into_view("stage")
+}
+
 pub view Planner() {
   <section class="suitcase" aria-label="The suitcase">
     <fieldset disabled={courier.is_in_flight}>
@@ -27,7 +33,7 @@ pub view Planner() {
       <legend>"The timer"</legend>
       <Timer/>
     </fieldset>
-    <button class="primary toss" disabled={courier.is_in_flight} on.click={courier.toss()}>
+    <button class="primary toss" disabled={courier.is_in_flight} on.click={toss()}>
       if courier.is_in_flight { "Locked, and in flight" } else { "Toss the suitcase" }
     </button>
   </section>
