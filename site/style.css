@@ -22,6 +22,13 @@
   --ink: #33260f;
 }
 
-.panel { display: grid; gap: 8px; padding: 12px 16px 14px; border: 1px solid #2b3565; border-radius: 12px; background: var(--panel); }
+html { background: var(--night); }
+
+/* This keeps a control that takes the focus clear of the chart, which app.css pins to the top. */
+@media (max-width: 740px) and (min-height: 620px) {
+  :is(.controls, .papers, .log) :is(button, input, select) { scroll-margin-top: 58dvh; }
+}
+
+.panel { --background: var(--panel); --card: var(--panel); display: grid; gap: 8px; padding: 12px 16px 14px; border: 1px solid #2b3565; border-radius: 12px; background: var(--panel); }
 .panel h2 { margin: 0; color: var(--sunlight); font: italic 700 17px var(--font-heading); letter-spacing: 0; }
 .panel p { margin: 0; line-height: 1.4; }

@@ -76,7 +76,7 @@ pub view SailDiagram(tilt: Tilt) {
         <path class="arrowhead" d="M0 -4L8 0L0 4Z" transform="{moved_to(@push)} rotate({-tilt})"/>
         <text x={max(@push.x, 28.0) + 14.0} y={@push.y + 4.0}>"push"</text>
       </g>
-      <text x="143" y="-32" text-anchor="end">"ahead ↑"</text>
+      <text x="-106" y="-32">"ahead ↑"</text>
     </svg>
     <figcaption>{effect(tilt)}</figcaption>
   </figure>

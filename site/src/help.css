@@ -2,3 +2,4 @@
 h2 { outline: none; color: var(--sunlight); font: italic 700 24px var(--font-heading); }
 p { color: inherit; }
 b { color: var(--sunlight); }
+li + li { margin-top: 8px; }

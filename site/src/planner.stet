@@ -8,7 +8,7 @@ import ./sail { max_tilt }
 
 const delay_step = 10
 
-// On a phone, the chart is above the controls and may be out of sight.
+// In a small window, the chart is above the controls and may be out of sight.
 fn toss() {
   courier.toss()
   Window.scroll_into_view("stage")

@@ -109,8 +109,8 @@ pub view Fireworks(voyage: Frozen<Voyage>) {
   <g class="fireworks" transform={moved_to(@scale.point(voyage.log[voyage.last_day()].position))}>
     <circle r="130"/>
     <g>
-      for degrees in 0..360 by 20 {
-        <path d="M30 0h{if degrees % 40 == 0 { 16 } else { 7 }}" transform="rotate({degrees})"/>
+      for degrees in 180..=360 by 15 {
+        <path d="M30 0h{if degrees % 30 == 0 { 16 } else { 7 }}" transform="rotate({degrees})"/>
       }
     </g>
   </g>

@@ -4,7 +4,7 @@
 .calendar, .light-now, .legend { position: absolute; margin: 0; }
 .calendar { top: 0; left: 0; display: grid; color: var(--faint); }
 .calendar b { color: var(--cream); font: 700 24px/1.1 var(--font-typed); }
-.light-now { top: 0; right: 0; width: 4.6em; font: italic 17px/1.2 var(--font-heading); text-align: right; }
+.light-now { top: 0; right: 0; white-space: pre-line; font: italic 17px/1.2 var(--font-heading); text-align: right; }
 .legend { bottom: 0; left: 0; padding: 0; font-size: 13px; list-style: none; }
 .legend li { margin: 0; }
 .legend li::before { content: ""; display: inline-block; width: 14px; margin-right: 6px; border-top: 3px solid; vertical-align: middle; }
@@ -14,14 +14,15 @@
 .sunlit { color: var(--sunlight); }
 
 .transport { display: flex; flex-wrap: wrap; align-items: center; justify-content: center; gap: 8px; margin-top: 12px; }
-.transport input { flex: 1 1 150px; width: auto; }
+.transport input { flex: 1 1 40px; width: 40px; }
 .speeds { display: flex; align-items: center; gap: 8px; color: var(--faint); }
 .transport .icon, .segmented { background: #1f2850; }
 .segmented [aria-pressed="true"] { background: var(--cream); color: var(--night); }
 
-@media (max-width: 600px) {
-  .chart { padding: 18px 0 22px; }
+@media (max-width: 740px) {
+  .chart > svg { width: min(86%, max(40dvh, 260px)); }
   .calendar, .legend { font-size: 11px; }
-  .calendar b { font-size: 18px; }
+  .calendar b { font-size: 16px; }
   .light-now { font-size: 14px; }
+  .transport { margin-top: 6px; }
 }

@@ -8,8 +8,8 @@ import ./route { Doorstep, Fireworks, NearMiss, PencilLine, Trail }
 import ./sail { Light }
 
 table describe(light: Light) -> Str {
-  :folded   => "Folded, no push"
-  :shadowed => "In shadow, no push"
+  :folded   => "Folded,\nno push"
+  :shadowed => "In shadow,\nno push"
   :sunlit   => "Sailing"
 }
 
@@ -98,7 +98,8 @@ view Transport() {
           </button>
         }
       </div>
-      "a second"
+      <span class="wide-only">"a second"</span>
+      <span class="narrow-only">"/s"</span>
     </div>
   </div>
 }

@@ -1,5 +1,5 @@
 .stamps { display: flex; gap: 8px; max-width: 100%; height: auto; padding: 4px; overflow-x: auto; border: 0; background: none; box-shadow: none; }
-.stamps :global([role="tab"]) { flex: none; height: auto; margin: 0; padding: 0; border: 0; background: none; box-shadow: none; opacity: 0.66; transition: opacity 0.15s, rotate 0.15s; }
+.stamps :global([role="tab"]) { flex: none; height: auto; margin: 0; padding: 0; border: 0; background: none; box-shadow: none; opacity: 0.76; transition: opacity 0.15s, rotate 0.15s; }
 .stamps :global([role="tab"]:hover) { opacity: 0.9; }
 .stamps :global([role="tab"][aria-selected="true"]) { opacity: 1; rotate: -2.5deg; }
 
