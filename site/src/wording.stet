@@ -35,11 +35,22 @@ fn bearing(voyage: Voyage) -> Text {
   (here, there) = (voyage.log[day].position, world.motion(day).position)
   lead = here.cross(there).atan2(here.dot(there)).to_degrees()
   rise = (there.length() - here.length()) * km_per_au / 1e6
-  along = "{lead.abs().to_fixed(0)}° {if lead >= 0.0 { "ahead" } else { "behind" }}"
-  across = "{rise.abs().to_fixed(0)} million km {if rise >= 0.0 { "farther from" } else { "nearer to" }} the sun"
-  "At the closest approach, {world.title} was {along} and {across}."
+  "At the closest approach, {world.title} was {along(lead)} and {across(rise)} the sun."
 }
 
+fn along(degrees: F64) -> Text {
+  if degrees.abs() <= 0.5 { return "level with you" }
+  "{degrees.abs().to_fixed(0)}° {if degrees > 0.0 { "ahead" } else { "behind" }}"
+}
+
+fn across(million_km: F64) -> Text {
+  if million_km.abs() <= 0.5 { return "just as far from" }
+  side = if million_km > 0.0 { "farther from" } else { "nearer to" }
+  "{million_km.abs().to_fixed(0)} million km {side}"
+}
+
+expect [-12.4, -0.2, 3.0].map(along) == ["12° behind", "level with you", "3° ahead"]
+expect [-24.0, 0.3].map(across) == ["24 million km nearer to", "just as far from"]
 expect distance(15_000_000) == "15.0 million km"
 expect distance(15_000_001) == "15.1 million km"
 expect speed(2000) == "2.00 km/s"
