@@ -1,6 +1,6 @@
 import test_tabs { css, open_tab }
 
-import ./helpers { is_at, pick, place_of, toss_and_skip }
+import ./helpers { is_at, pick, place_of, read_point, toss_and_skip }
 
 with test_tabs
 
@@ -43,4 +43,20 @@ test "the page fits a phone or a tablet, and a toss brings the chart into view" 
 test "clicking about at random breaks nothing" {
   set_time_limit(120s)
   open_tab("/").run_random_steps(150)
+}
+
+// The comet's chart has 370 / 2.95 = 125.4 units to an AU. On day 100, Mars is at 182.4 degrees,
+// and its shadow ends 1.824 AU from the sun.
+test "the comet's chart has its oval, the Parasol, and shadows that move" {
+  tab = open_tab("/")
+  expect tab.count(css(".shadow")) == 4 and tab.count(css(".parasol")) == 0
+  pick(tab, "Comet Tuppence")
+  expect tab.count(css(".shadow")) == 5 and tab.count(css(".parasol")) == 1
+  expect tab.attribute(css(".track.destination"), "transform")
+    == "translate(-84.5,-14.9) rotate(10)"
+
+  tab.click("Toss the suitcase")
+  tab.type("Day of the voyage", "100")
+  corners = tab.attribute(css(".shadow:nth-child(4)"), "points") else ""
+  expect is_at(read_point(corners.split(' ').list()[2]), -228.6, 9.5)
 }

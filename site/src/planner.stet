@@ -89,7 +89,6 @@ view Timer() {
     low_label="Opening slider"
     high_label="Folding slider"
     max={courier.chart.last_day}
-    step={5}
     value={edit @days}
     on.input={
       if @days.low != @planned.low { courier.set(:opens, @days.low) }

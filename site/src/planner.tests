@@ -54,3 +54,17 @@ test "the pencil line shows where the sail would fold, and warns of a mishap" {
   enter(tab, "Tilt", "-35")
   expect tab.texts(css(".pin")) == ["opens", "scorched"]
 }
+
+test "moving one thumb leaves the other day alone, even between the slider's steps" {
+  tab = open_tab("/")
+  enter(tab, "Opens day", "23")
+  tab.type("Folding slider", "700")
+  expect settings(tab) == "500 30 35 23 700"
+}
+
+test "a number that's typed but not entered still goes with the toss" {
+  tab = open_tab("/")
+  tab.type("Tilt", "-12")
+  tab.click("Toss the suitcase")
+  expect tab.attribute(css(".craft"), "transform") == "rotate(12)"
+}
