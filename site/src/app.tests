@@ -60,3 +60,11 @@ test "the comet's chart has its oval, the Parasol, and shadows that move" {
   corners = tab.attribute(css(".shadow:nth-child(4)"), "points") else ""
   expect is_at(read_point(corners.split(' ').list()[2]), -228.6, 9.5)
 }
+
+test "on an upright phone, the chart stays in sight above the control that's in use" {
+  tab = open_tab("/")
+  tab.resize(390, 760)
+  tab.click("Both later")
+  (chart, button) = (tab.bounding_box(css(".chart")), tab.bounding_box("Both later"))
+  expect chart.y >= 0.0 and chart.y + chart.height < button.y < 760.0
+}

@@ -7,15 +7,15 @@ import ./wording
 
 pub view Logbook() {
   live columns = [
-    column("number", "Toss", width: 80),
+    column("number", "Toss"),
     column("outcome", "Postmark"),
     column("plan.speed", "Throw", numeric: true),
-    column("plan.tilt", "Sail tilt", width: 90, numeric: true),
+    column("plan.tilt", "Sail tilt", numeric: true),
     column("plan.opens", "Days open", numeric: true),
     column("label.closest.km", "Closest", numeric: true),
     column("label.arrival.mps", "Speed", numeric: true),
-    column("label.arrival_day", "Day", width: 70, numeric: true),
-    data_table.actions_column("Use again", width: 110),
+    column("label.arrival_day", "Day", numeric: true),
+    data_table.actions_column("Use again", width: 96),
   ]
   live table = data_table.table(
     courier.history.tosses(),

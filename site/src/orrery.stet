@@ -121,7 +121,7 @@ view Globe(world: World, position: Vector, scale: Scale, is_destination: Bool) {
   live radius = if planets.has(world) { scale.length(world.radius) } else { 8.0 }
 
   // On a wide chart, the inner planets are too crowded to name.
-  live has_room = scale.length(world.orbit().size) > 100.0
+  live has_room = is_destination or world == :station or scale.length(world.orbit().size) > 130.0
 
   <g class="world {world.name}" transform="{scale.placement(position)} scale({@radius / 10.0})">
     <Portrait world={world}/>
