@@ -38,6 +38,12 @@ pub fn Voyage.new(parcel: Parcel, plan: Plan) -> Voyage {
     == (result.label.arrival.km <= parcels.terms(parcel).km
       and result.label.arrival.mps <= parcels.terms(parcel).mps)
 
+  // No day that's both close and gentle goes by without a delivery.
+  claim result.is_delivered() or every day, entry in result.log {
+    reading_of(entry, parcel.world, day).km > parcels.terms(parcel).km
+      or reading_of(entry, parcel.world, day).mps > parcels.terms(parcel).mps
+  }
+
   var log = flight.fly(plan, parcels.chart(parcel))
   var readings = List<Reading>()
   for day, entry in log { readings.push(reading_of(entry, parcel.world, day)) }
