@@ -93,3 +93,10 @@ test "the ring round Mars is 15 million km in radius" {
   expect place_of(tab, ".doorstep") == place_of(tab, ".world.mars")
   expect (tab.attribute(css(".doorstep"), "r") else "").starts_with("19.0")
 }
+
+test "the pencil line and the trail both color the one crossing of the Earth's shadow" {
+  tab = open_tab("/")
+  penciled = tab.attribute(css(".pencil .shadowed"), "points")
+  toss_and_skip(tab)
+  expect penciled is not none and tab.attribute(css(".trail .shadowed"), "points") == penciled
+}

@@ -1,6 +1,6 @@
 import test_tabs { css, open_tab, wait }
 
-import ./helpers { set_plan, text_of, to_mars, to_mars_express, toss_and_skip }
+import ./helpers { pick, set_plan, text_of, to_mars, to_mars_express, toss_and_skip }
 
 with test_tabs
 
@@ -70,4 +70,14 @@ test "each ending has its postmark" {
   set_plan(tab, plan)
   toss_and_skip(tab)
   expect text_of(tab, ".mark, .postmark") == marks
+}
+
+test "a fast flyby before a delivery is the closest approach, but not the arrival" {
+  tab = open_tab("/")
+  pick(tab, "Venus")
+  set_plan(tab, "500 -120 -10 100 600")
+  toss_and_skip(tab)
+  expect text_of(tab, ".entry") == "2.9 million km, day 994 | 1.93 km/s | Day 1030"
+  expect text_of(tab, "tbody td").ends_with("| 2.9 million km | 1.93 km/s | 1030 | Use again")
+  expect text_of(tab, ".stamp.delivered small") == "✓ Day 1030"
 }
