@@ -1,8 +1,16 @@
-import test_tabs { open_tab }
+import test_tabs { BrowserTab, css, open_tab }
 
 import ./helpers { pick, set_plan, settings, text_of, toss_and_skip }
 
 with test_tabs
+
+const welcome = "Someone has set this suitcase for you. Toss it and see."
+const warning = "That link's settings couldn't be read."
+
+// The parcel that's in hand, and its settings.
+fn suitcase(tab: BrowserTab) -> Text {
+  "{text_of(tab, "[aria-selected=true] .stamp b")}: {settings(tab)}"
+}
 
 test "a friend who opens the link gets the same suitcase, and the same arrival day" {
   tab = open_tab("/")
@@ -20,6 +28,16 @@ test "a friend who opens the link gets the same suitcase, and the same arrival d
 
 test "a damaged link says so, and leaves the usual settings" {
   tab = open_tab("/?toss=ice_800")
-  expect tab.is_visible("That link's settings couldn't be read.")
+  expect tab.is_visible(warning)
   expect settings(tab) == "500 30 35 20 520"
+}
+
+test "a Mercury link sets the suitcase, and leaves the toss to the player" {
+  tab = open_tab("/?toss=sun_hat_2200_150_-40_50_530")
+  expect suitcase(tab) == "Mercury: 2200 150 -40 50 530" and not tab.address().contains("toss")
+  expect tab.is_visible(welcome) and not tab.is_visible(warning)
+  expect tab.has_text(css(".logbook"), "will be kept here")
+  toss_and_skip(tab)
+  expect text_of(tab, ".entry") == "2.2 million km, day 542 | 1.12 km/s | Day 542"
+  expect text_of(tab, ".postmark") == "Express"
 }
