@@ -19,8 +19,12 @@ pub fn decode(code: Str) -> (Parcel, Plan)? {
   if encode(parcel, plan) == code { (parcel, plan) } else { none }
 }
 
-test "a code reads back" (plan: Plan) {
-  expect decode(encode(:cake, plan)) == some((Parcel.cake, plan))
+test "a code reads back, for every parcel and any plan within its calendar" (drawn: Plan) {
+  for parcel in Parcel.all {
+    last_day = parcels.chart(parcel).last_day
+    plan = Plan { ..drawn, opens: min(drawn.opens, last_day), folds: min(drawn.folds, last_day) }
+    expect decode(encode(parcel, plan)) == some((parcel, plan))
+  }
 }
 
 test "a code that's damaged or out of range is refused" {

@@ -1,6 +1,7 @@
 import test_tabs { BrowserTab, css, open_tab }
 
 import ./helpers { pick, set_plan, settings, text_of, toss_and_skip }
+import ./parcels { Parcel }
 
 with test_tabs
 
@@ -40,4 +41,19 @@ test "a Mercury link sets the suitcase, and leaves the toss to the player" {
   toss_and_skip(tab)
   expect text_of(tab, ".entry") == "2.2 million km, day 542 | 1.12 km/s | Day 542"
   expect text_of(tab, ".postmark") == "Express"
+}
+
+test "each parcel's copied link opens as it was set, untouched or at either end of the controls" {
+  parcel = each(Parcel.all)
+  last_day = parcels.chart(parcel).last_day
+  change: Text? = each(none, "0 -180 -80 0 0", "3000 180 80 {last_day} {last_day}")
+  tab = open_tab("/")
+  pick(tab, parcel.world.title)
+  if change is some(plan) { set_plan(tab, plan) }
+  tab.click("Copy a link")
+  query = tab.copied()?.cut('?').1 else panic("no link was copied")
+
+  friend = open_tab("/?{query}", browser: "phone")
+  expect suitcase(friend) == "{parcel.world.title}: {change else settings(tab)}"
+  expect friend.is_visible(welcome) and not friend.address().contains("toss")
 }
