@@ -8,12 +8,14 @@ pub fn encode(parcel: Parcel, plan: Plan) -> Text {
 
 // This is none unless the controls could have been set that way.
 pub fn decode(code: Str) -> (Parcel, Plan)? {
-  (name, some(rest)) = code.cut('_') else return none
-  parcel = try Parcel.from_name(name)
-  words = rest.split('_').list()
+  // A parcel's name may have underscores of its own, so the settings are counted from the end.
+  words = code.split('_').list()
+  name_end = words.size - Setting.all.size
+  if name_end < 1 { return none }
+  parcel = try Parcel.from_name(words[..name_end].join("_"))
   var plan = parcels.first_plan(parcel)
   for i, setting in Setting.all {
-    plan = plan.changed(setting, try words.get(i)?.to_int(), parcels.chart(parcel).last_day)
+    plan = plan.changed(setting, try words[name_end + i].to_int(), parcels.chart(parcel).last_day)
   }
 
   if encode(parcel, plan) == code { (parcel, plan) } else { none }
@@ -25,6 +27,13 @@ test "a code reads back, for every parcel and any plan within its calendar" (dra
     plan = Plan { ..drawn, opens: min(drawn.opens, last_day), folds: min(drawn.folds, last_day) }
     expect decode(encode(parcel, plan)) == some((parcel, plan))
   }
+}
+
+// Links that have been sent depend on these spellings.
+test "each parcel keeps its name in a code" {
+  names = ["marmalade", "ice", "sun_hat", "glove", "comb", "cake"]
+  expect names.filter_map(name => decode("{name}_800_150_-40_0_230")).map(it => it.0.world)
+    == [:mars, :venus, :mercury, :lost_property, :comet, :ceres]
 }
 
 test "a code that's damaged or out of range is refused" {

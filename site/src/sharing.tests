@@ -22,15 +22,23 @@ test "a friend who opens the link gets the same suitcase, and the same arrival d
   expect address.starts_with("http") and address.ends_with("/?toss=ice_800_150_-40_0_230")
 
   friend = open_tab("/?toss=ice_800_150_-40_0_230", browser: "phone")
-  expect settings(friend) == "800 150 -40 0 230" and not friend.address().contains("toss")
+  expect suitcase(friend) == "Venus: 800 150 -40 0 230" and not friend.address().contains("toss")
   toss_and_skip(friend)
   expect text_of(friend, ".stamp.express small") == "★ Day 250"
 }
 
 test "a damaged link says so, and leaves the usual settings" {
-  tab = open_tab("/?toss=ice_800")
+  code = each(
+    "ice_800",
+    "sun_hat_500_150_-35_20_1096",
+    "sun_500_150_-35_20_500",
+    "hat_500_150_-35_20_500",
+    "sun_hat_500_150_-35_20",
+    "sun_hat_500_150_-35_20_500_7",
+  )
+  tab = open_tab("/?toss={code}")
   expect tab.is_visible(warning)
-  expect settings(tab) == "500 30 35 20 520"
+  expect suitcase(tab) == "Mars: 500 30 35 20 520"
 }
 
 test "a Mercury link sets the suitcase, and leaves the toss to the player" {
@@ -56,4 +64,20 @@ test "each parcel's copied link opens as it was set, untouched or at either end 
   friend = open_tab("/?{query}", browser: "phone")
   expect suitcase(friend) == "{parcel.world.title}: {change else settings(tab)}"
   expect friend.is_visible(welcome) and not friend.address().contains("toss")
+}
+
+test "a Mercury link can have each setting at its limit" {
+  plan = each("3000 -180 -80 0 1095", "0 180 80 1095 1095")
+  expect suitcase(open_tab("/?toss=sun_hat_{plan.replace(" ", "_")}")) == "Mercury: {plan}"
+}
+
+test "a link leaves the stamp and the logbook that have been earned" {
+  tab = open_tab("/?toss=sun_hat_2200_150_-40_50_530")
+  toss_and_skip(tab)
+
+  later = open_tab("/?toss=sun_hat_500_150_-35_20_500")
+  expect suitcase(later) == "Mercury: 500 150 -35 20 500"
+  expect text_of(later, ".stamp.express small") == "★ Day 542"
+  expect text_of(later, "tbody td")
+    == "No. 1 | Express | 2200 m/s at 150° | -40° | 50 to 530 | 2.2 million km | 1.12 km/s | 542 | Use again"
 }
