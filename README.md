@@ -27,7 +27,7 @@ An early delivery earns a gold stamp. The browser keeps each parcel's last eight
 | Playback speed never changes the arrival day. | A toss is worked out before it's played. Whatever frames, speeds and rewinds follow, any label that's recorded is the one that was worked out. | That the page's controls use that playback, and show its label. |
 | One tilt spirals outward, and the other drops sunward. | | Both, against the formula for a slow spiral. |
 | A stamp is earned by a delivery, and kept. | Adding a toss to a parcel's history gives a best toss only for a delivery, and never loses it or makes it later. | Saving the history, and drawing the stamps. |
-| A copied link opens its parcel with exactly the sender's settings. | | That it does, for every parcel and generated settings. Also that opening one records nothing and keeps what's been earned, and that a damaged or out-of-range link is refused. |
+| A copied link opens its parcel with exactly the sender's settings. | No link is read as folding after its parcel's last day. | That links open as they were set, for every parcel and generated settings. Also that opening one records nothing and keeps what's been earned, and that a damaged or out-of-range link is refused. |
 
 The proofs are about calls that return, and don't rule out a panic. Tests also show that three labels agree with a separate, finer integration, that every gold stamp can be won, and that the clerk's tips deliver every parcel from four different starts. Page tests read back the label, the gauges, the logbook and the places of things on the chart.
 

@@ -8,6 +8,8 @@ pub fn encode(parcel: Parcel, plan: Plan) -> Text {
 
 // This is none unless the controls could have been set that way.
 pub fn decode(code: Str) -> (Parcel, Plan)? {
+  claim if result is some((parcel, plan)) { plan.folds <= parcels.chart(parcel).last_day }
+
   // A parcel's name may have underscores of its own, so the settings are counted from the end.
   words = code.split('_').list()
   name_end = words.size - Setting.all.size
