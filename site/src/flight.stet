@@ -29,9 +29,8 @@ pub fn Chart.mishap_at(self, position: Vector) -> Mishap? {
 
 // Returns an entry for each day from 0, until the chart's last day or a mishap.
 pub fn fly(plan: Plan, chart: Chart) -> List<Entry> {
-  claim 1 <= result.size <= chart.last_day + 1
   claim every day, entry in result { obeys_sunlight(entry, day, plan, chart.sky) }
-  claim every day in 1..result.size { follows(result[day - 1], result[day]) }
+  claim is_flight(result, plan, chart) and is_finished(result, chart)
 
   var log: List<Entry> = [entry_for(plan, chart.sky, 0, thrown(plan))]
   while log.size <= chart.last_day {
@@ -50,6 +49,30 @@ pub spec fn obeys_sunlight(entry: Entry, day: Int, plan: Plan, sky: Sky) -> Bool
   }
 
   not sail.is_in_solar_system(entry.position) or entry.push.dot(entry.position) > 0.0
+}
+
+// The log starts from the plan's throw, skips no day, and doesn't go on after a mishap.
+pub spec fn is_flight(log: [Entry], plan: Plan, chart: Chart) -> Bool {
+  1 <= log.size <= chart.last_day + 1
+    and identical(log[0].position, thrown(plan).position)
+    and identical(log[0].velocity, thrown(plan).velocity)
+    and (every day, entry in log { is_set_as_planned(entry, day, plan, chart.sky) })
+    and (every day in 1..log.size { follows(log[day - 1], log[day]) })
+    and (every day in 0..log.size - 1 { chart.mishap_at(log[day].position) is none })
+}
+
+// Nothing but the calendar's end or a mishap stops a flight.
+pub spec fn is_finished(log: [Entry], chart: Chart) -> Bool {
+  log.size == chart.last_day + 1
+    or (log.last() is some(last) and chart.mishap_at(last.position) is not none)
+}
+
+// The tilt is locked at the plan's, and the light that's logged is the one that gave the push.
+spec fn is_set_as_planned(entry: Entry, day: Int, plan: Plan, sky: Sky) -> Bool {
+  is_folded = day < plan.opens or day >= plan.folds
+  (entry.light == :folded) == is_folded
+    and (entry.light == :shadowed) == (not is_folded and sky.is_dark(entry.position, day))
+    and identical(entry.push, sail.push(entry.position, plan.tilt, entry.light))
 }
 
 // Nothing moves the suitcase but the sun's gravity and the pushes that are in the log.

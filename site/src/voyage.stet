@@ -21,11 +21,24 @@ pub type Voyage {
 
 pub fn Voyage.new(parcel: Parcel, plan: Plan) -> Voyage {
   claim result.parcel == parcel and result.plan == plan
+
+  // The log is the plan's flight, from the throw on, and only a delivery cuts it short.
+  claim flight.is_flight(result.log, plan, parcels.chart(parcel))
+  claim if result.is_delivered() {
+    result.last_day() == result.label.arrival_day
+  } else {
+    flight.is_finished(result.log, parcels.chart(parcel))
+  }
+
   claim every day, entry in result.log {
     flight.obeys_sunlight(entry, day, plan, parcels.chart(parcel).sky)
   }
 
-  // The label is about the flight in the log, and the world that the parcel is addressed to.
+  // The gauges and the label are about that flight, and the world that the parcel is addressed to.
+  claim every day, entry in result.log {
+    result.readings[day] == reading_of(entry, parcel.world, day)
+  }
+
   claim result.label.arrival
     == reading_of(result.log[result.label.arrival_day], parcel.world, result.label.arrival_day)
   claim result.label.closest
