@@ -42,6 +42,20 @@ pub fn judge(readings: [Reading], terms: Terms) -> Label {
 
   claim (result.verdict == :too_far) == (every it in readings { it.km > terms.km })
 
+  // The day of arrival is the handover, or for a miss, the closest approach.
+  claim if result.verdict == :delivered {
+    is_handover(readings, terms, result.arrival_day)
+  } else {
+    result.arrival_day == result.closest_day
+  }
+
+  // A recipient who could have had the parcel never lets it go and waits for another pass.
+  claim every good in 0..result.arrival_day {
+    if meets(readings[good], terms) {
+      every later in good..result.arrival_day { meets(readings[later], terms) }
+    }
+  }
+
   // The label's figures are the true ones for the days that it names.
   claim result.closest_day <= result.arrival_day < readings.size
   claim result.arrival == readings[result.arrival_day]
@@ -52,6 +66,9 @@ pub fn judge(readings: [Reading], terms: Terms) -> Label {
     result.closest.km <= it.km or (result.verdict == :delivered and day > result.arrival_day)
   }
 
+  // In a tie, the label names the earliest day.
+  claim every day in 0..result.closest_day { result.closest.km < readings[day].km }
+
   if handover_day(readings, terms) is some(day) {
     return label_for(readings, :delivered, day, closest_day(readings[..day + 1]))
   }
@@ -59,6 +76,26 @@ pub fn judge(readings: [Reading], terms: Terms) -> Label {
   closest = closest_day(readings)
   verdict = if terms.is_close(readings[closest]) { Verdict.too_fast } else { Verdict.too_far }
   label_for(readings, verdict, closest, closest)
+}
+
+// The handover is on the first day that meets the terms and isn't followed by a nearer one that
+// does.
+pub spec fn is_handover(readings: [Reading], terms: Terms, day: Int) -> Bool {
+  0 <= day < readings.size
+    and is_as_good_as_it_gets(readings, terms, day)
+    and every earlier in 0..day { not is_as_good_as_it_gets(readings, terms, earlier) }
+}
+
+spec fn is_as_good_as_it_gets(readings: [Reading], terms: Terms, day: Int) -> Bool {
+  meets(readings[day], terms)
+    and (day == readings.size - 1
+      or not meets(readings[day + 1], terms)
+      or readings[day + 1].km >= readings[day].km)
+}
+
+// This is written apart from `accepts`, so that one slip can't change both the code and its claims.
+spec fn meets(reading: Reading, terms: Terms) -> Bool {
+  reading.km <= terms.km and reading.mps <= terms.mps
 }
 
 fn label_for(readings: [Reading], verdict: Verdict, arrival: Size, closest: Size) -> Label {

@@ -51,16 +51,27 @@ pub fn Voyage.new(parcel: Parcel, plan: Plan) -> Voyage {
     == (result.label.arrival.km <= parcels.terms(parcel).km
       and result.label.arrival.mps <= parcels.terms(parcel).mps)
 
+  claim (result.label.verdict == :too_far) == (result.label.closest.km > parcels.terms(parcel).km)
+
   // No day that's both close and gentle goes by without a delivery.
   claim result.is_delivered() or every day, entry in result.log {
     reading_of(entry, parcel.world, day).km > parcels.terms(parcel).km
       or reading_of(entry, parcel.world, day).mps > parcels.terms(parcel).mps
   }
 
-  var log = flight.fly(plan, parcels.chart(parcel))
-  var readings = List<Reading>()
-  for day, entry in log { readings.push(reading_of(entry, parcel.world, day)) }
+  // The handover depends on the next day too, so this is about the flight before it's cut short.
+  claim if result.is_delivered() {
+    delivery.is_handover(
+      readings_of(flight.fly(plan, parcels.chart(parcel)), parcel.world),
+      parcels.terms(parcel),
+      result.label.arrival_day,
+    )
+  } else {
+    result.label.arrival_day == result.label.closest_day
+  }
 
+  var log = flight.fly(plan, parcels.chart(parcel))
+  var readings = readings_of(log, parcel.world)
   label = delivery.judge(readings, parcels.terms(parcel))
   if label.verdict == :delivered {
     log.truncate(label.arrival_day + 1)
@@ -68,6 +79,15 @@ pub fn Voyage.new(parcel: Parcel, plan: Plan) -> Voyage {
   }
 
   Voyage { parcel, plan, log, readings, label }
+}
+
+fn readings_of(log: [Entry], world: World) -> List<Reading> {
+  claim result.size == log.size
+  claim every day, entry in log { result[day] == reading_of(entry, world, day) }
+
+  var readings = List<Reading>()
+  for day, entry in log { readings.push(reading_of(entry, world, day)) }
+  readings
 }
 
 fn reading_of(entry: Entry, world: World, day: Int) -> Reading {
@@ -80,6 +100,8 @@ fn reading_of(entry: Entry, world: World, day: Int) -> Reading {
 
 // Rounding up never lets a miss pass for a delivery.
 fn rounded_up(amount: F64) -> Size {
+  claim amount <= F64(result)
+
   amount.ceil().to_int(low: 0, high: 1 << 56) else panic("a reading isn't a number")
 }
 
@@ -106,6 +128,12 @@ pub fn Outcome.is_delivery(self) -> Bool { self is :express | :delivered }
 pub fn Voyage.outcome(self) -> Outcome {
   claim result.is_delivery() == @is_delivered()
   claim (result == :express) == (@is_delivered() and @label.arrival_day <= @parcel.express_day)
+
+  // A miss is put down to its mishap if it had one, and otherwise to the limit that it broke.
+  claim (result == :scorched) == (not @is_delivered() and @mishap() == :scorched)
+  claim (result == :lost) == (not @is_delivered() and @mishap() == :lost)
+  claim if result == :too_fast { @label.verdict == :too_fast }
+  claim if result == :too_far { @label.verdict == :too_far }
 
   if @is_delivered() {
     return if @label.arrival_day <= @parcel.express_day { :express } else { :delivered }
