@@ -40,6 +40,10 @@ fn History.add(edit self, voyage: Voyage) {
 
 // The recent tosses, and then the best if it's older than those.
 pub fn History.tosses(self) -> List<Toss> {
+  claim result.size >= @recent.size and result[..@recent.size] == @recent
+  claim if @best is some(best) { result.has(best) }
+  claim every i in @recent.size..result.size { result[i] == @best and not @recent.has(result[i]) }
+
   if @best is some(best) and not @recent.has(best) { @recent + [best] } else { @recent }
 }
 
@@ -49,5 +53,31 @@ pub Histories is Json
 pub fn Histories.about(self, parcel: Parcel) -> History { @by_parcel.get(parcel) else History {} }
 
 pub fn Histories.add(edit self, voyage: Voyage) {
+  // The toss goes to its own parcel, and the others are left alone.
+  claim gains_row(old @about(voyage.parcel), @about(voyage.parcel), voyage)
+  claim keeps_earliest(old @about(voyage.parcel), @about(voyage.parcel), voyage)
+  claim every other: Parcel { other == voyage.parcel or @about(other) == old @about(other) }
+
   @by_parcel.get_or_insert(voyage.parcel, History {}).add(voyage)
+}
+
+// The voyage gets one row, at the top of the logbook, and only the oldest row makes way for it.
+spec fn gains_row(before: History, after: History, voyage: Voyage) -> Bool {
+  top = after.recent.first() else return false
+  top.number == (before.recent.first()?.number else 0) + 1
+    and top.plan == voyage.plan
+    and top.label == voyage.label
+    and top.outcome == voyage.outcome()
+    and after.recent.size == min(before.recent.size + 1, 8)
+    and every i in 1..after.recent.size { after.recent[i] == before.recent[i - 1] }
+}
+
+// A stamp is only earned by a delivery, and is only ever swapped for an earlier one.
+spec fn keeps_earliest(before: History, after: History, voyage: Voyage) -> Bool {
+  if not voyage.is_delivered() { return after.best == before.best }
+  if before.best is some(best) and best.label.arrival_day <= voyage.label.arrival_day {
+    return after.best == before.best
+  }
+
+  after.best is some(best) and best == after.recent.first()
 }
