@@ -1,6 +1,8 @@
 import widgets/tabs
 import widgets/toasts
 
+import ./courier
+import ./desk { Desk }
 import ./gauges { Gauges }
 import ./help { HelpButton }
 import ./logbook { Logbook }
@@ -10,6 +12,16 @@ import ./sharing { ShareButton }
 import ./stage { Stage }
 import ./stamps { Stamps }
 import ./travel_label { TravelLabel }
+
+// No handler saves anything but a voyage that the desk has given back.
+claim never uses Storage.set except [courier.record]
+
+claim before courier.record(ended) {
+  any Desk.make returned some(given) { identical(given, ended) }
+}
+
+// Nor can a handler make a move by some other way, and drop what's given back.
+claim never uses Desk.make except [courier.make]
 
 view Page() {
   <div class="page dark" on.keydown={help.press(event)}>

@@ -28,6 +28,10 @@ pub fn Playback.new(voyage: Voyage) -> Playback {
   Playback { label: voyage.label, last_day: voyage.last_day() }
 }
 
+pub spec fn Playback.is_of(self, voyage: Voyage) -> Bool {
+  @label == voyage.label and @last_day == voyage.last_day()
+}
+
 pub fn Playback.day(self) -> Size { @ticks / ticks_a_day }
 pub fn Playback.time(self) -> F64 { F64(@ticks) / F64(ticks_a_day) }
 pub fn Playback.is_at_end(self) -> Bool { @day() == @last_day }

@@ -1,0 +1,131 @@
+// What each of the player's moves does to the parcel in hand, its suitcase and its latest toss.
+import ./history { History }
+import ./parcels { Parcel }
+import ./plan { Plan }
+import ./playback { Playback, Speed }
+import ./voyage { Voyage }
+
+// While the player is planning, the chart shows day 0 and the pencil line.
+pub type Mode = planning | playing | paused
+
+pub type Move =
+  | pick_up(Parcel)
+  | adopt(Plan)
+  | toss
+  | play_or_pause
+  | seek(day: Int)
+  | frame(milliseconds: u16, speed: Speed)
+
+pub type Desk {
+  pub readonly parcel: Parcel = :marmalade,
+  pub readonly mode: Mode = :planning,
+  pub readonly voyage: Frozen<Voyage>? = none,
+  pub readonly playback: Playback? = none,
+  drafts: Map<Parcel, Plan> = Map(),
+}
+  // What's played is the latest toss of the parcel in hand, so any label that's shown is its own.
+  claim (@voyage is none) == (@playback is none)
+  claim if @voyage is some(voyage) and @playback is some(playback) {
+    voyage.parcel == @parcel and playback.is_of(voyage)
+  }
+
+  // In flight, the chart shows the toss, and the suitcase is set just as it was tossed.
+  claim if @is_in_flight() { @mode != :planning and @drafts.get(@parcel) == @voyage?.plan }
+
+pub fn Desk.new() -> Desk { Desk {} }
+
+pub fn Desk.is_in_flight(self) -> Bool { @playback is some(playback) and playback.recorded is none }
+
+// How the suitcase is set. `history` is that of the parcel in hand.
+pub fn Desk.plan(self, history: History) -> Plan {
+  // The settings are locked in flight, even if another tab adds to the history.
+  claim if @is_in_flight() { result == @voyage?.plan }
+
+  @drafts.get(@parcel) else history.recent.first()?.plan else parcels.first_plan(@parcel)
+}
+
+// Returns the voyage that this move has ended, if any, for the caller to record.
+pub fn Desk.make(edit self, move: Move, history: History) -> Frozen<Voyage>? {
+  spec was_in_flight = old @is_in_flight()
+
+  // Each toss is given back just once. Only a toss begins a flight, nothing replaces the voyage
+  // while it flies, and it's given back by the move that ends it and by no other.
+  claim was_in_flight or @is_in_flight() == (move is :toss)
+  claim if was_in_flight and @is_in_flight() { identical(@voyage, old @voyage) }
+  claim identical(result, if was_in_flight and not @is_in_flight() { old @voyage } else { none })
+
+  // A flight only ends at its last day, or when another parcel is picked up.
+  claim if result is not none { @parcel != old @parcel or @playback?.is_at_end() == true }
+  claim @parcel == if move is :pick_up(chosen) { chosen } else { old @parcel }
+
+  // In flight, a new plan or a second toss changes nothing. At any other time, both are taken.
+  claim if was_in_flight and move is :adopt(_) | :toss { identical(self, old self) }
+  claim if not was_in_flight and move is :adopt(chosen) { @plan(history) == chosen }
+  claim if not was_in_flight and move is :toss { @voyage?.plan == old @plan(history) }
+
+  // No move changes how another parcel's suitcase is set, and playback doesn't change this one's.
+  claim every other: Parcel {
+    other == @parcel or @drafts.get(other) == old @drafts.get(other)
+  }
+
+  claim move is :adopt(_) | :toss or @drafts == old @drafts
+
+  flying = if @is_in_flight() { @voyage } else { none }
+  match move {
+    :pick_up(chosen) => @pick_up(chosen)
+    :adopt(chosen) => if flying is none { @adopt(chosen) }
+    :toss => if flying is none { @toss(@plan(history)) }
+    :play_or_pause => @play_or_pause()
+    :seek(day) => @seek(day)
+    :frame(milliseconds, speed) => @advance(milliseconds, speed)
+  }
+
+  if @is_in_flight() { none } else { flying }
+}
+
+// A toss can't be taken back, so this ends one that's in flight.
+fn Desk.pick_up(edit self, chosen: Parcel) {
+  if chosen == @parcel { return }
+  @parcel = chosen
+  @voyage = none
+  @playback = none
+  @mode = :planning
+}
+
+fn Desk.adopt(edit self, chosen: Plan) {
+  proved require not @is_in_flight()
+
+  @drafts[@parcel] = chosen
+  @mode = :planning
+}
+
+fn Desk.toss(edit self, plan: Plan) {
+  tossed = Voyage(@parcel, plan)
+
+  // Without a draft, the plan on show would follow a toss in another tab.
+  @drafts[@parcel] = plan
+  @playback = Playback(tossed)
+  @voyage = Frozen.of(tossed)
+  @mode = :playing
+}
+
+// A voyage that's over, or has been put aside for planning, plays again from its start.
+fn Desk.play_or_pause(edit self) {
+  is_at_end = @playback?.is_at_end() else return
+  if is_at_end or @mode == :planning { @seek(0) }
+  @mode = if @mode == :playing { :paused } else { :playing }
+}
+
+fn Desk.seek(edit self, day: Int) {
+  if edit @playback is some(playback) {
+    playback.seek(day)
+    @mode = :paused
+  }
+}
+
+fn Desk.advance(edit self, milliseconds: u16, speed: Speed) {
+  if @mode == :playing and edit @playback is some(playback) {
+    playback.advance(milliseconds, speed)
+    if playback.is_at_end() { @mode = :paused }
+  }
+}
