@@ -1,3 +1,5 @@
+import ./parcels { Parcel }
+import ./reference { body_at }
 import ./vector { polar }
 
 test "it's dark behind the Earth, but not in front, beside or far beyond" {
@@ -27,5 +29,19 @@ test "a shadow covers just what's inside its outline" (day: u16, x: i8, y: i8) {
     is_inside =
       [0, 1, 2, 3].all(i => (corners[(i + 1) % 4] - corners[i]).cross(point - corners[i]) >= 0.0)
     expect shadow.covers(point) == is_inside
+  }
+}
+
+test "each parcel's sky has the reference's shadows, behind every planet and far out" (day: u16) {
+  (parcel, world) = (each(Parcel.all), each(World.all))
+  sky = parcels.chart(parcel).sky
+  center = world.position(F64(day))
+  for out in -3..40 {
+    for side in -10..10 {
+      // The odd fractions keep the point off the edges, where rounding decides.
+      offset = Vector { x: (F64(out) + 0.37) / 100.0, y: (F64(side) + 0.11) / 200.0 }
+      point = center + offset.turned(center / center.length())
+      expect sky.is_dark(point, day) == body_at(point, Vector {}).is_shaded(parcel, day)
+    }
   }
 }

@@ -1,3 +1,5 @@
+import ./reference { body_at }
+
 table express_route(parcel: Parcel) -> Plan {
   :marmalade => Plan { speed: 2200, heading: 90, tilt: 40, opens: 40, folds: 550 }
   :ice       => Plan { speed: 800, heading: 150, tilt: -40, opens: 0, folds: 230 }
@@ -19,8 +21,58 @@ test "no parcel delivers itself before the player has changed anything" {
   expect not Voyage(parcel, parcels.first_plan(parcel)).is_delivered()
 }
 
-// These figures come from a separate program, which used Runge-Kutta steps of an hour, polar
-// coordinates and SI units. Like this one, it looked for shadows once a day.
+// Flies the plan again in reference.tests, and compares each day's readings, and then the labels.
+fn compare_with_reference(parcel: Parcel, plan: Plan) {
+  log = flight.fly(plan, parcels.chart(parcel))
+  suitcase = reference.flight_of(plan, log.map(entry => entry.light == :sunlit))
+  world = reference.orbit_of(parcel.world, log.size)
+  finer = List.filled_by(log.size, day => Reading {
+    km: suitcase[day].km_from(world[day]).to_int_clamped(0, 1 << 40),
+    mps: suitcase[day].mps_from(world[day]).to_int_clamped(0, 1 << 40),
+  })
+
+  voyage = Voyage(parcel, plan)
+  for day, reading in voyage.readings {
+    expect (reading.km - finer[day].km).abs() < 50_000 and (reading.mps - finer[day].mps).abs() < 30
+  }
+
+  (label, expected) = (voyage.label, delivery.judge(finer, parcels.terms(parcel)))
+  expect (label.verdict, label.arrival_day, label.closest_day)
+    == (expected.verdict, expected.arrival_day, expected.closest_day)
+}
+
+test "each parcel's first plan and express route agree with the reference" {
+  parcel = each(Parcel.all)
+  compare_with_reference(parcel, each(parcels.first_plan(parcel), express_route(parcel)))
+}
+
+// Small errors add up over many laps near the sun, so for any plan at all, the reference starts
+// afresh from each day of the log. A full push is 6% of the sun's pull, or sixty times the
+// tolerance.
+test "each day of any flight has the reference's shadows, push and gravity" (
+  parcel: Parcel,
+  plan: Plan,
+) {
+  log = flight.fly(plan, parcels.chart(parcel))
+  bodies = log.map(entry => body_at(entry.position, entry.velocity))
+  is_lit = List.filled_by(
+    log.size,
+    day => plan.opens <= day < plan.folds and not bodies[day].is_shaded(parcel, day),
+  )
+  for day in 1..log.size {
+    expected = reference.path_from(bodies[day - 1], plan.tilt, is_lit[day - 1..day + 1])[1]
+
+    // The game's error is worst when the light changes. It's then an eighth of a day's push in
+    // position, and in speed, up to a quarter of it for each radian that the suitcase goes in a
+    // day.
+    full_push = 0.06 * expected.daily_pull()
+    radians = log[day].velocity.length() / log[day].position.length()
+    expect bodies[day].km_from(expected) < full_push * 86.4 / 6.0
+    expect bodies[day].mps_from(expected) < full_push * radians / 3.0
+  }
+}
+
+// These figures come from an earlier program like reference.tests, which wasn't kept.
 test "labels agree with a much finer integration" {
   (parcel, plan, verdict, day, km, mps) = each(
     (
@@ -48,6 +100,7 @@ test "labels agree with a much finer integration" {
       1901,
     ),
   )
+  compare_with_reference(parcel, plan)
   label = Voyage(parcel, plan).label
   expect label.verdict == verdict and (label.arrival_day - day).abs() <= 1
   expect (label.closest.km - km).abs() < 100_000 and (label.arrival.mps - mps).abs() < 30

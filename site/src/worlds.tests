@@ -1,3 +1,4 @@
+import ./reference { body_at }
 import ./units { mps_per_au_day }
 
 test "the station goes round in a year, anticlockwise, at 29.8 km/s" {
@@ -18,4 +19,12 @@ test "the comet swings between 1.216 and 2.584 AU" {
 test "a world's velocity is the rate at which its position changes" (world: World, day: u16) {
   moved = world.position(F64(day) + 0.01) - world.position(F64(day) - 0.01)
   expect (moved / 0.02 - world.motion(day).velocity).length() < 1e-8
+}
+
+test "every world keeps to the reference's orbit for twelve years" {
+  world = each(World.all)
+  for day, expected in reference.orbit_of(world, 4381) {
+    found = body_at(world.motion(day).position, world.motion(day).velocity)
+    expect found.km_from(expected) < 1.0 and found.mps_from(expected) < 0.001
+  }
 }
