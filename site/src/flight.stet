@@ -42,13 +42,15 @@ pub fn fly(plan: Plan, chart: Chart) -> List<Entry> {
   log
 }
 
-// An open sail in the light is pushed away from the sun, and any other isn't pushed at all.
+// An open sail in the light is pushed away from the sun and to the side that it's tilted, and any
+// other isn't pushed at all.
 pub spec fn obeys_sunlight(entry: Entry, day: Int, plan: Plan, sky: Sky) -> Bool {
   if day < plan.opens or day >= plan.folds or sky.is_dark(entry.position, day) {
     return entry.push == Vector {}
   }
 
-  not sail.is_in_solar_system(entry.position) or entry.push.dot(entry.position) > 0.0
+  if not sail.is_in_solar_system(entry.position) { return true }
+  entry.push.dot(entry.position) > 0.0 and sail.leans_with(plan.tilt, entry.position, entry.push)
 }
 
 // The log starts from the plan's throw, skips no day, and doesn't go on after a mishap.

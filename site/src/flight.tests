@@ -1,3 +1,4 @@
+import ./parcels { Parcel }
 import ./sail { Tilt }
 
 const two_years = Chart { radius: 3.0, last_day: 730 }
@@ -31,6 +32,48 @@ test "one tilt spirals out and the other drops sunward, at the rate that theory 
   expect orbit_size(inward[365]).is_near(0.565.pow(2.0 / 3.0), 0.03)
 }
 
+// The sun's gravity leaves this alone, so it changes only with the sail's sideways push.
+fn angular_momentum(entry: Entry) -> F64 { entry.position.cross(entry.velocity) }
+
+// On a slow spiral, the cube of the angular momentum changes steadily. The sail's outward push
+// weakens the sun's pull, which widens the orbit and so slows that change a little.
+test "every tilt winds the orbit at the rate that theory gives" {
+  for tilt in -80..=80 {
+    (cos, sin) = (F64(tilt).to_radians().cos(), F64(tilt).to_radians().sin())
+    expected = 3.0 * 0.06 * cos * cos * sin * (1.0 - 0.06 * cos.powi(3)) * 360.0.to_radians()
+    log = fly(Plan { ..sailing, tilt }, two_years)
+    found = (angular_momentum(log[365]) / angular_momentum(log[0])).powi(3) - 1.0
+    lit_share = F64(log[..365].count(entry => entry.light == :sunlit)) / 365.25
+    expect found.is_near(expected * lit_share, 0.02 * expected.abs() + 1e-9)
+  }
+}
+
+// The average distance from the sun on each whole lap.
+fn lap_distances(log: [Entry]) -> List<F64> {
+  var laps = List<F64>(), from = 0
+  for day in 1..log.size {
+    if log[day - 1].position.y < 0.0 <= log[day].position.y {
+      laps.push(log[from..day].sum(entry => entry.position.length()) / F64(day - from))
+      from = day
+    }
+  }
+
+  laps
+}
+
+test "each lap is wider than the last at every forward tilt, and tighter at every backward one" {
+  for tilt in -80..=80 {
+    laps = lap_distances(
+      fly(Plan { ..sailing, tilt, folds: 1825 }, Chart { radius: 3.3, last_day: 1825 })
+    )
+    expect laps.size >= 2
+    for i in 1..laps.size {
+      growth = laps[i] - laps[i - 1]
+      expect (growth > 0.005, growth < -0.005) == (tilt > 0, tilt < 0)
+    }
+  }
+}
+
 test "the tilt of a sail that never opens makes no difference" (tilt: Tilt) {
   expect fly(Plan { ..drifting, tilt }, two_years) == fly(drifting, two_years)
 }
@@ -59,4 +102,13 @@ test "a flight ends on the first day that it's too near the sun, or off the char
 test "no flight leaves the region that the proof about sunlight covers" (plan: Plan) {
   log = fly(plan, Chart { radius: 3.3, last_day: 1500 })
   expect log.all(entry => 0.1 < entry.position.length() < 3.4)
+}
+
+// The proof calls the anticlockwise side "forward".
+test "no throw or tilt turns an orbit clockwise, on any parcel's chart" (
+  parcel: Parcel,
+  plan: Plan,
+) {
+  log = fly(plan, parcels.chart(parcel))
+  expect log.all(entry => angular_momentum(entry) > 0.0 and 0.1 < entry.position.length() < 3.4)
 }

@@ -18,6 +18,8 @@ pub const lightness = 0.06
 // twice.
 pub fn lean(tilt: Tilt) -> Vector {
   claim 0.001 <= result.x <= 1.001 and result.y.abs() <= 1.001
+  claim if tilt > 0 { result.y >= 0.001 }
+  claim if tilt < 0 { result.y <= -0.001 }
 
   axis = axes[tilt + max_tilt]
   axis * (axis.x * axis.x)
@@ -33,6 +35,11 @@ pub spec fn is_in_solar_system(position: Vector) -> Bool {
   position.x.abs() <= 100.0 and position.y.abs() <= 100.0 and position.dot(position) >= 1e-4
 }
 
+// Orbits are anticlockwise, so a positive tilt drives the orbit on, and a negative one brakes it.
+pub spec fn leans_with(tilt: Tilt, position: Vector, acceleration: Vector) -> Bool {
+  (tilt <= 0 or position.cross(acceleration) > 0.0) and (tilt >= 0 or position.cross(acceleration) < 0.0)
+}
+
 // The acceleration that sunlight gives a sail at this position.
 pub fn push(position: Vector, tilt: Tilt, light: Light) -> Vector {
   // A folded or shadowed sail gets no push.
@@ -40,6 +47,7 @@ pub fn push(position: Vector, tilt: Tilt, light: Light) -> Vector {
 
   // Sunlight never pulls the sail toward the sun. It always pushes it away.
   claim if light == :sunlit and is_in_solar_system(position) { result.dot(position) > 0.0 }
+  claim if light == :sunlit and is_in_solar_system(position) { leans_with(tilt, position, result) }
 
   if light != :sunlit { return Vector {} }
   squared = position.dot(position)
