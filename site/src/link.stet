@@ -10,6 +10,9 @@ pub fn encode(parcel: Parcel, plan: Plan) -> Text {
 pub fn decode(code: Str) -> (Parcel, Plan)? {
   claim if result is some((parcel, plan)) { plan.folds <= parcels.chart(parcel).last_day }
 
+  // A damaged code is never taken for some nearby settings.
+  claim if result is some((parcel, plan)) { encode(parcel, plan) == code }
+
   // A parcel's name may have underscores of its own, so the settings are counted from the end.
   words = code.split('_').list()
   name_end = words.size - Setting.all.size

@@ -37,6 +37,16 @@ pub fn Plan.get(self, setting: Setting) -> Int {
 // A value that's out of range stops at the limit, except that a heading goes round. Either day
 // pushes the other one ahead of it.
 pub fn Plan.changed(self, setting: Setting, value: Int, last_day: Day) -> Plan {
+  claim if @folds <= last_day { result.folds <= last_day }
+
+  // A value that the control allows is taken exactly, and nothing else moves but the other day.
+  claim if is_allowed(setting, value, last_day) { result.get(setting) == value }
+  claim every other: Setting {
+    other == setting
+      or result.get(other) == @get(other)
+      or (setting is :opens | :folds and other is :opens | :folds and result.opens == result.folds)
+  }
+
   day = value.clamp(0, last_day)
   match setting {
     :speed => Plan { ..self, speed: value.clamp(0, max_throw) }
@@ -44,6 +54,15 @@ pub fn Plan.changed(self, setting: Setting, value: Int, last_day: Day) -> Plan {
     :tilt => Plan { ..self, tilt: value.clamp(-max_tilt, max_tilt) }
     :opens => Plan { ..self, opens: day, folds: max(day, @folds) }
     :folds => Plan { ..self, opens: min(day, @opens), folds: day }
+  }
+}
+
+spec fn is_allowed(setting: Setting, value: Int, last_day: Day) -> Bool {
+  match setting {
+    :speed => 0 <= value <= 3000
+    :heading => -180 <= value <= 180
+    :tilt => -80 <= value <= 80
+    :opens | :folds => 0 <= value <= last_day
   }
 }
 

@@ -1,17 +1,30 @@
 // How a voyage's figures and its outcome are put into words.
-import ./parcels
+import ./delivery { Reading }
+import ./parcels { Parcel }
 import ./units { km_per_au }
 import ./voyage { Voyage }
 
 // Both of these round up, so that a near miss never reads as if it had met the limit.
 pub fn distance(km: Size) -> Text {
-  tenths = km.ceil_div(100_000)
+  tenths = tenths_of_a_million(km)
   "{tenths / 10}.{tenths % 10} million km"
 }
 
 pub fn speed(mps: Size) -> Text {
-  hundredths = mps.ceil_div(10)
+  hundredths = hundredths_of_a_km(mps)
   "{hundredths / 100}.{(hundredths % 100).zero_pad(2)} km/s"
+}
+
+fn tenths_of_a_million(km: Size) -> Size { km.ceil_div(100_000) }
+fn hundredths_of_a_km(mps: Size) -> Size { mps.ceil_div(10) }
+
+// A figure on the label is over the limit that's printed beside it just when the reading is. This
+// needs each parcel's limits to be round numbers.
+pub proof fn rounding_keeps_the_verdict(parcel: Parcel, reading: Reading) {
+  spec terms = parcels.terms(parcel)
+  claim (tenths_of_a_million(reading.km) > tenths_of_a_million(terms.km)) == (reading.km > terms.km)
+  claim (hundredths_of_a_km(reading.mps) > hundredths_of_a_km(terms.mps))
+    == (reading.mps > terms.mps)
 }
 
 pub fn remark(voyage: Voyage) -> Text {
@@ -55,3 +68,13 @@ expect distance(15_000_000) == "15.0 million km"
 expect distance(15_000_001) == "15.1 million km"
 expect speed(2000) == "2.00 km/s"
 expect speed(2001) == "2.01 km/s"
+
+test "a printed figure is never under the reading, or a whole last digit over it" (
+  km: u32,
+  mps: u16,
+) {
+  printed_km = (distance(km).strip_suffix(" million km")?.to_float() else -1.0) * 1e6
+  printed_mps = (speed(mps).strip_suffix(" km/s")?.to_float() else -1.0) * 1e3
+  expect 0.0 <= printed_km.round() - F64(km) < 100_000.0
+  expect 0.0 <= printed_mps.round() - F64(mps) < 10.0
+}
