@@ -1,9 +1,10 @@
 // A parcel and a plan as a short code for a link, such as "ice_800_150_-40_0_230".
 import ./parcels { Parcel }
-import ./plan { Plan, Setting }
+import ./plan { Heading, Plan, ThrowSpeed }
+import ./sail { Tilt }
 
 pub fn encode(parcel: Parcel, plan: Plan) -> Text {
-  "{parcel.name}_{Setting.all.map(setting => "{plan.get(setting)}").join("_")}"
+  "{parcel.name}_{plan.speed}_{plan.heading}_{plan.tilt}_{plan.opens}_{plan.folds}"
 }
 
 // This is none unless the controls could have been set that way.
@@ -14,16 +15,53 @@ pub fn decode(code: Str) -> (Parcel, Plan)? {
   claim if result is some((parcel, plan)) { encode(parcel, plan) == code }
 
   // A parcel's name may have underscores of its own, so the settings are counted from the end.
-  words = code.split('_').list()
-  name_end = words.size - Setting.all.size
-  if name_end < 1 { return none }
-  parcel = try Parcel.from_name(words[..name_end].join("_"))
-  var plan = parcels.first_plan(parcel)
-  for i, setting in Setting.all {
-    plan = plan.changed(setting, try words[name_end + i].to_int(), parcels.chart(parcel).last_day)
+  (before_folds, folds) = try last_number(code)
+  (before_opens, opens) = try last_number(before_folds)
+  (before_tilt, tilt) = try last_number(before_opens)
+  (before_heading, heading) = try last_number(before_tilt)
+  (name, speed) = try last_number(before_heading)
+  parcel = try Parcel.from_name(name)
+  if not (0 <= opens <= folds <= parcels.chart(parcel).last_day) { return none }
+  plan = Plan {
+    speed: try ThrowSpeed.of(speed),
+    heading: try Heading.of(heading),
+    tilt: try Tilt.of(tilt),
+    opens,
+    folds,
   }
 
   if encode(parcel, plan) == code { (parcel, plan) } else { none }
+}
+
+// Takes "ice_800" apart into "ice" and 800.
+fn last_number(code: Str) -> (Str, Int)? {
+  (rest, last) = code.cut_last('_')
+  (rest, try (try last).to_int())
+}
+
+// Any settings that the controls allow come back exactly, with their parcel.
+pub proof fn reads_back(parcel: Parcel, plan: Plan) {
+  require plan.folds <= parcels.chart(parcel).last_day
+  claim decode(encode(parcel, plan)) == some((parcel, plan))
+
+  to_speed = "{parcel.name}_{plan.speed}"
+  to_heading = "{to_speed}_{plan.heading}"
+  to_tilt = "{to_heading}_{plan.tilt}"
+  to_opens = "{to_tilt}_{plan.opens}"
+  prove encode(parcel, plan) == "{to_opens}_{plan.folds}"
+  last_number_reads_back(to_opens, plan.folds)
+  last_number_reads_back(to_tilt, plan.opens)
+  last_number_reads_back(to_heading, plan.tilt)
+  last_number_reads_back(to_speed, plan.heading)
+  last_number_reads_back(parcel.name, plan.speed)
+  prove Parcel.from_name(parcel.name) == parcel
+}
+
+proof fn last_number_reads_back(start: Str, number: Int) {
+  require start.size <= 100, -9999 <= number <= 9999
+  claim last_number("{start}_{number}") == some((start, number))
+
+  prove not "{number}".has('_')
 }
 
 test "a code reads back, for every parcel and any plan within its calendar" (drawn: Plan) {
@@ -52,6 +90,11 @@ test "a code that's damaged or out of range is refused" {
       "ice_0_0_81_0_0",
       "ice_0_0_0_9_8",
       "ice_0_0_0_0_1096",
+      "ice_3001_0_0_0_0",
+      "ice_0_181_0_0_0",
+      "ice_0_0_0_-1_0",
+      "ice_+5_0_0_0_0",
+      "ice_0_0_0_0_99999999999999999999",
     )
   ) is none
 }

@@ -63,6 +63,7 @@ pub fn played(voyage: Voyage, frames: [(u16, Speed)]) -> Playback {
 
   var playback = Playback(voyage)
   for (milliseconds, speed) in frames {
+    // No frame can touch the label, which is why the speed makes no difference.
     invariant playback.label == voyage.label
 
     playback.advance(milliseconds, speed)

@@ -37,7 +37,8 @@ pub spec fn is_in_solar_system(position: Vector) -> Bool {
 
 // Orbits are anticlockwise, so a positive tilt drives the orbit on, and a negative one brakes it.
 pub spec fn leans_with(tilt: Tilt, position: Vector, acceleration: Vector) -> Bool {
-  (tilt <= 0 or position.cross(acceleration) > 0.0) and (tilt >= 0 or position.cross(acceleration) < 0.0)
+  (tilt <= 0 or position.cross(acceleration) > 0.0)
+    and (tilt >= 0 or position.cross(acceleration) < 0.0)
 }
 
 // The acceleration that sunlight gives a sail at this position.
