@@ -1,0 +1,89 @@
+import test_tabs { BrowserTab, css, open_tab, wait }
+
+import ./helpers { pick, set_plan, settings, text_of, to_mars, toss_and_skip }
+
+with test_tabs
+
+// These are the express routes of voyage.tests, which checks their figures against the reference.
+table express(chosen: Parcel) -> (Str, Int, Str, Str) {
+  :marmalade => ("2200 90 40 40 550", 638, "8.3 million km", "0.67 km/s")
+  :ice       => ("800 150 -40 0 230", 250, "3.1 million km", "1.45 km/s")
+  :sun_hat   => ("2200 150 -40 50 530", 542, "2.2 million km", "1.12 km/s")
+  :glove     => ("3000 5 -8 220 620", 561, "4.3 million km", "1.18 km/s")
+  :comb      => ("3000 15 22 50 590", 609, "12.6 million km", "0.60 km/s")
+  :cake      => ("2200 30 40 70 2040", 2114, "16.0 million km", "1.14 km/s")
+}
+
+fn rows(tab: BrowserTab) -> Text { text_of(tab, "tbody td:nth-child(-n+2)") }
+
+test "each parcel is locked in flight, and gets its own label, one row and its own stamp" {
+  chosen = each(Parcel.all)
+  (route, arrival, km, mps) = express(chosen)
+  tab = open_tab("/")
+  tab.set_frame_rate(8)
+  pick(tab, chosen.world.title)
+  set_plan(tab, route)
+  tab.click("Toss the suitcase")
+  wait(1s)
+  tab.press("t")
+  expect tab.count(css(".suitcase fieldset:not([disabled])")) == 0 and settings(tab) == route
+  expect tab.is_disabled("Locked, and in flight") and tab.stored(:local, "histories") is none
+
+  tab.click("3 yr")
+  wait(3s)
+  expect text_of(tab, ".entry") == "{km}, day {arrival} | {mps} | Day {arrival}"
+  expect text_of(tab, ".calendar b") == "Day {arrival}" and not tab.is_disabled("Tilt")
+
+  tab.click("Play")
+  tab.click("Skip to the end")
+  tab.reload()
+  expect text_of(tab, ".stamp:not(.waiting) b") == chosen.world.title
+  expect text_of(tab, ".stamp.express small") == "★ Day {arrival}"
+  pick(tab, chosen.world.title)
+  expect rows(tab) == "No. 1 | Express" and settings(tab) == route
+}
+
+test "a miss is recorded once for its own parcel, whichever way its flight is ended" {
+  tab = open_tab("/")
+  tab.set_frame_rate(4)
+  pick(tab, "Ceres")
+  tab.click("3 yr")
+  tab.click("Toss the suitcase")
+  tab.type("Day of the voyage", "4379")
+  expect tab.stored(:local, "histories") is none
+
+  match each("play", "skip", "slide", "put down") {
+    "play" => tab.click("Play")
+    "skip" => tab.press("s")
+    "slide" => tab.type("Day of the voyage", "4380")
+    else => pick(tab, "Venus")
+  }
+
+  wait(1s)
+  pick(tab, "Venus")
+  expect tab.has_text(css(".logbook"), "will be kept here")
+  pick(tab, "Ceres")
+  expect rows(tab) == "No. 1 | Too far" and tab.count(css(".stamp.waiting")) == 6
+}
+
+test "another tab's toss of the same parcel doesn't reset one in flight, and both are recorded" {
+  (first, second) = (open_tab("/"), open_tab("/"))
+  first.click("Toss the suitcase")
+  first.click("Pause")
+  set_plan(second, to_mars)
+  toss_and_skip(second)
+  expect rows(first) == "No. 1 | Delivered" and first.is_disabled("Use again: toss 1")
+  expect settings(first) == "500 30 35 20 520"
+
+  first.click("Skip to the end")
+  expect rows(second) == "No. 2 | Too far | No. 1 | Delivered"
+  expect text_of(second, ".stamp.delivered small") == "✓ Day 762"
+}
+
+test "a toss still ends and gets its label when the browser can't save it" {
+  tab = open_tab("/")
+  tab.set_storage_full(true)
+  set_plan(tab, to_mars)
+  toss_and_skip(tab)
+  expect text_of(tab, ".postmark") == "Delivered" and not tab.is_disabled("Toss the suitcase")
+}
