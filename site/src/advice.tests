@@ -23,3 +23,25 @@ test "following the tips delivers every parcel, even from a hopeless start" {
   )
   expect tosses_to_deliver(parcel, first) <= 10
 }
+
+test "a tip's words say just what it sets" {
+  plan = Plan { speed: 500, heading: 30, tilt: 35, opens: 20, folds: 520 }
+  (tip, words, expected) = each(
+    (Tip.set(:speed, 650), "Try a throw of 650 m/s.", Plan { ..plan, speed: 650 }),
+    (Tip.set(:heading, -45), "Try throwing at -45°.", Plan { ..plan, heading: -45 }),
+    (Tip.set(:tilt, 38), "Try a tilt of 38°.", Plan { ..plan, tilt: 38 }),
+    (Tip.set(:opens, 50), "Try opening on day 50.", Plan { ..plan, opens: 50 }),
+    (Tip.set(:folds, 460), "Try folding on day 460.", Plan { ..plan, folds: 460 }),
+    (
+      Tip.delay(30),
+      "Try opening and folding 30 days later.",
+      Plan { ..plan, opens: 50, folds: 550 },
+    ),
+    (
+      Tip.delay(-1),
+      "Try opening and folding 1 day earlier.",
+      Plan { ..plan, opens: 19, folds: 519 },
+    ),
+  )
+  expect tip.words() == words and tip.applied(:marmalade, plan) == expected
+}

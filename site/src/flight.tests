@@ -112,3 +112,9 @@ test "no throw or tilt turns an orbit clockwise, on any parcel's chart" (
   log = fly(plan, parcels.chart(parcel))
   expect log.all(entry => angular_momentum(entry) > 0.0 and 0.1 < entry.position.length() < 3.4)
 }
+
+// The claims about where a flight ends take this function's word for it.
+test "a suitcase is scorched within 0.2 AU of the sun, and lost beyond the rim" (degrees: i16) {
+  expect [0.199, 0.201, 2.999, 3.001].map(au => two_years.mishap_at(polar(au, F64(degrees))))
+    == [some(Mishap.scorched), none, none, some(Mishap.lost)]
+}
