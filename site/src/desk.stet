@@ -56,6 +56,12 @@ pub fn Desk.make(edit self, move: Move, history: History) -> Frozen<Voyage>? {
 
   // A flight only ends at its last day, or when another parcel is picked up.
   claim if result is not none { @parcel != old @parcel or @playback?.is_at_end() == true }
+  claim if was_in_flight and move is :seek(day) and old @voyage is some(voyage) {
+    (result is not none) == (max(day, 0) >= voyage.last_day())
+  }
+
+  // Only a toss or another parcel changes the voyage, so a replay has the same label.
+  claim move is :toss or @parcel != old @parcel or identical(@voyage, old @voyage)
   claim @parcel == if move is :pick_up(chosen) { chosen } else { old @parcel }
 
   // In flight, a new plan or a second toss changes nothing. At any other time, both are taken.

@@ -46,7 +46,7 @@ pub fn Playback.advance(edit self, milliseconds: u16, speed: Speed) {
 
 pub fn Playback.seek(edit self, day: Int) {
   claim @label == old @label and @last_day == old @last_day
-  claim if day >= @last_day { @recorded == @label }
+  claim if max(day, 0) >= @last_day { @recorded == @label } else { @recorded == old @recorded }
 
   @move_to(day.clamp(0, @last_day) * ticks_a_day)
 }
