@@ -23,19 +23,31 @@ An early delivery earns a gold stamp. The browser keeps each parcel's last eight
 |-|-|-|
 | Sunlight never pulls the sail toward the sun. | On every day of every flight, an open sail in the light is pushed away from the sun, wherever it is from 0.01 to 100 AU. Rounding is counted. | That flights stay within those distances, and how strong the push is. |
 | A folded or shadowed sail gets no push. | The push is exactly zero before the opening day, from the folding day on, and on any day that the sail is found in a shadow. Each day's motion is a coast plus those pushes. | Finding the shadows, that they match the ones drawn, and that a coast follows the sun's gravity. |
-| Delivery needs a close pass and a gentle speed. | A parcel is delivered if, and only if, both readings are within their limits on one day of its flight. The label has the readings for the days that it names, and no day's was closer. | Measuring the distance and the speed, and printing them. |
-| Playback speed never changes the arrival day. | A toss is worked out before it's played. Whatever frames, speeds and rewinds follow, any label that's recorded is the one that was worked out. | That the page's controls use that playback, and show its label. |
-| One tilt spirals outward, and the other drops sunward. | | Both, against the formula for a slow spiral. |
-| A stamp is earned by a delivery, and kept. | Adding a toss to a parcel's history gives a best toss only for a delivery, and never loses it or makes it later. | Saving the history, and drawing the stamps. |
-| A copied link opens its parcel with exactly the sender's settings. | No link is read as folding after its parcel's last day. | That links open as they were set, for every parcel and generated settings. Also that opening one records nothing and keeps what's been earned, and that a damaged or out-of-range link is refused. |
+| One tilt spirals outward, and the other drops sunward. | Within those distances, the push leans anticlockwise at every positive tilt, and clockwise at every negative one. | That orbits stay anticlockwise. At all 161 tilts, that the spiral has the rate that theory gives, and that each lap is wider or tighter than the last. |
+| A toss flies its whole plan. | Its log starts from the plan's throw, has the plan's tilt throughout, and skips no day. It stops at a delivery, the first mishap or the parcel's last day, and no sooner. | Turning the throw into a velocity, and finding a mishap. |
+| Delivery needs a close pass and a gentle speed. | A parcel is delivered if, and only if, both readings are within their limits on one day of its flight. The label has the readings for the days that it names, and no day's was closer. Rounding a figure for the label never takes it across its limit. | Where the worlds are, measuring the distance and the speed, and printing them. |
+| The arrival day is the handover, or a miss's closest approach. | The handover is the first close and gentle day that isn't followed at once by a nearer one, so it's in the first good pass. Of two equally close days, the label has the earlier. The postmark is "Express" just when the handover is by the express day. | |
+| Playback speed never changes the arrival day. | A toss is worked out before it's played. Whatever frames, speeds and rewinds follow, any label that's recorded is the one that was worked out. | How fast the clock runs, and that the page shows that label and draws that voyage. |
+| The settings are locked in flight. | Until a flight ends, the suitcase is set as it was tossed, whatever move is made and whatever another tab saves. A new plan or a second toss changes nothing then, and is taken at any other time. | That the controls show those settings, and are disabled. |
+| A toss is recorded just once. | The `Desk` gives each toss back once, on the move that ends its flight, and never for a replay. The page saves nothing but what the desk has given back. | That `courier.make` saves what it's given, and only once, and that no handler replaces the desk. |
+| A stamp is earned by a delivery, and kept. | Adding a toss puts it at the top of its own parcel's logbook, and leaves the other five alone. Only a delivery earns a stamp, and only an earlier delivery replaces it. | Saving the histories and reading them back, and drawing the stamps. |
+| A copied link opens its parcel with exactly the sender's settings. | The code for any parcel, with any settings in its calendar, reads back as just those. Any other code is refused. | Putting the code in an address and taking it out. Also that opening one records nothing and keeps what's been earned. |
 
-The proofs are about calls that return, and don't rule out a panic. Tests also show that three labels agree with a separate, finer integration, that every gold stamp can be won, and that the clerk's tips deliver every parcel from four different starts. Page tests read back the label, the gauges, the logbook and the places of things on the chart.
+The proofs are about calls that return, and don't rule out a panic. Those about what the page saves rest on Stet's experimental model of a page. Two tabs that save within a few milliseconds of each other can lose a toss, because a browser has no lock on its storage.
+
+The physics is tested against site/src/reference.tests, a separate and finer integration with its own constants, orbits and shadows.
+
+- For every parcel, two whole voyages have the reference's verdict and arrival day, and each day's readings are within 50,000 km and 30 m/s of it. There the reference is told which days are lit.
+- Generated plans are compared with it a day at a time, shadows included.
+- Small errors do add up over many laps near the sun. In a one-off run of 400 random plans for each parcel, readings differed by up to 300,000 km for Mercury, and by 5 million km for a flight for Ceres that came within 0.25 AU of the sun.
+
+Tests also show that every gold stamp can be won, and that the clerk's tips deliver every parcel from four different starts. Page tests play every parcel through to its label, logbook and stamp, and read back the gauges and the places of things on the chart.
 
 ## What the brief left open
 
 - The solar system is flat, and only the sun has gravity. The planets go in circles at their real distances, but are drawn far larger than life, and their shadows are as large as they look. Nothing collides.
 - Every toss starts on day 0, under the same sky. Light, distance and speed are read once a day, so a fast flyby may have been a little closer between two readings.
-- The tilt goes up to 80° either way. Facing the sun, the sail feels 6% of the sun's pull.
+- The tilt goes up to 80° either way. Facing the sun, the sail feels 6% of the sun's pull. Some of the push is always outward, so at a slight backward tilt the suitcase swings wide before it winds in.
 - A parcel is handed over when its first close and gentle pass stops drawing nearer, or is about to get too fast. The sail may still be open. For a miss, the speed of arrival is the speed at the closest approach.
 - The label rounds up, so a miss never reads as if it had met the limit.
 - A suitcase is scorched within 0.2 AU of the sun, and lost beyond the chart's rim.
@@ -45,8 +57,8 @@ The proofs are about calls that return, and don't rule out a panic. Tests also s
 
 Everything is in site/src, with each file's tests and styles beside it.
 
-- **Rules,** with no vars or views: `sail`, `orbit`, `worlds` and `shadows` are the physics. `flight` flies a `plan`, `delivery` judges it, and `voyage` joins the two for one of the `parcels`. Then come `playback`, `history`, `advice` and `link`.
-- **State:** `courier`.
+- **Rules,** with no vars or views: `sail`, `orbit`, `worlds` and `shadows` are the physics. `flight` flies a `plan`, `delivery` judges it, and `voyage` joins the two for one of the `parcels`. Then come `playback`, `history`, `advice` and `link`, and `desk` has the rules for the player's moves.
+- **State:** `courier`, which holds the desk and saves the histories.
 - **Views:** `app` lays out the `stamps`, the `planner`, the `stage`, the `travel_label`, the clerk's `note`, the `gauges` and the `logbook`.
 
 It uses Stet's look, icons, tabs, range slider, dialog, toasts, shortcuts and data table. It leaves out extra/zoomable, because each chart is scaled to its whole route, and a zoomed view would lose the suitcase within a second. It leaves out tooltips, because all but the play and skip buttons have their words on them.
