@@ -18,3 +18,19 @@ test "holding T makes one toss, and leaves its label to be read" {
   expect text_of(tab, "tbody td:first-child") == "No. 1"
   expect tab.texts(css(".postmark")) == ["Delivered"]
 }
+
+test "no shortcut acts again while its key is held, during a flight or after it" {
+  key = each(commands).keys
+  tab = open_tab("/")
+  tab.set_frame_rate(4)
+  tab.click("3 yr")
+  tab.click("Toss the suitcase")
+  tab.type("Day of the voyage", each("700", "1460"))
+  tab.key_down(key)
+  for pause in [0s, 2s] {
+    wait(pause)
+    before = tab.screen()
+    tab.key_repeat(key)
+    expect tab.screen() == before
+  }
+}
