@@ -19,6 +19,9 @@ var is_open = false
 
 pub fn press(event: KeyEvent) {
   shortcut = @listener.press(event, commands) else return
+
+  // A key that's held would otherwise toss again as soon as each flight ended.
+  if event.repeat { return }
   match shortcut {
     :toss => courier.toss()
     :play => courier.play_or_pause()
