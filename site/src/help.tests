@@ -34,3 +34,13 @@ test "no shortcut acts again while its key is held, during a flight or after it"
     expect tab.screen() == before
   }
 }
+
+// This is a laptop's window at 200% zoom, where the chart is above the controls.
+test "T brings the chart into view, as the button does" {
+  tab = open_tab("/")
+  tab.resize(640, 400)
+  tab.focus("Tilt slider")
+  expect tab.bounding_box(css(".chart")).y < -200.0
+  tab.press("t")
+  expect -1.0 < tab.bounding_box(css(".chart")).y < 100.0
+}
