@@ -23,6 +23,9 @@ claim before courier.record(ended) {
 // Nor can a handler make a move by some other way, and drop what's given back.
 claim never uses Desk.make except [courier.make]
 
+// Every way of tossing brings the chart into view.
+claim never uses courier.toss except [planner.toss]
+
 view Page() {
   <div class="page dark" on.keydown={help.press(event)}>
     <header>

@@ -9,7 +9,7 @@ import ./sail { max_tilt }
 const delay_step = 10
 
 // In a small window, the chart is above the controls and may be out of sight.
-fn toss() {
+pub fn toss() {
   courier.toss()
   Window.scroll_into_view("stage")
 }
