@@ -4,6 +4,7 @@ import widgets/dialog
 import widgets/shortcuts { Command }
 
 import ./courier
+import ./planner
 
 type Shortcut = toss | play | skip | help
 
@@ -23,7 +24,7 @@ pub fn press(event: KeyEvent) {
   // A key that's held would otherwise toss again as soon as each flight ended.
   if event.repeat { return }
   match shortcut {
-    :toss => courier.toss()
+    :toss => planner.toss()
     :play => courier.play_or_pause()
     :skip => courier.skip_to_end()
     :help => @is_open = true
