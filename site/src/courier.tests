@@ -87,3 +87,15 @@ test "a toss still ends and gets its label when the browser can't save it" {
   toss_and_skip(tab)
   expect text_of(tab, ".postmark") == "Delivered" and not tab.is_disabled("Toss the suitcase")
 }
+
+test "a reload keeps the settings that came in a link, or that were in flight" {
+  tab = open_tab("/?toss=ice_800_150_-40_0_230")
+  tab.reload()
+  expect tab.texts(css(".name.destination")) == ["Venus"] and settings(tab) == "800 150 -40 0 230"
+
+  set_plan(tab, "900 140 -30 10 240")
+  tab.click("Toss the suitcase")
+  tab.reload()
+  expect settings(tab) == "900 140 -30 10 240"
+    and tab.has_text(css(".logbook"), "will be kept here")
+}
