@@ -1,6 +1,6 @@
 import test_tabs { BrowserTab, css, open_tab, wait }
 
-import ./helpers { pick, set_plan, settings, text_of, to_mars, toss_and_skip }
+import ./helpers { enter, fields, pick, set_plan, settings, text_of, to_mars, toss_and_skip }
 
 with test_tabs
 
@@ -98,4 +98,45 @@ test "a reload keeps the settings that came in a link, or that were in flight" {
   tab.reload()
   expect settings(tab) == "900 140 -30 10 240"
     and tab.has_text(css(".logbook"), "will be kept here")
+}
+
+type Step =
+  | pick(Parcel)
+  | enter(Setting, u8)
+  | delay
+  | open_link(Parcel)
+  | toss
+  | finish
+  | use_again
+
+type Steps = List<Step> where it.size <= 6
+
+fn take_step(tab: BrowserTab, step: Step) {
+  is_locked = tab.is_disabled("Tilt")
+  match step {
+    :pick(chosen) => pick(tab, chosen.world.title)
+    :enter(setting, value) => if not is_locked { enter(tab, fields[Int(setting)], "{value}") }
+    :delay => if not is_locked { tab.click("Both later") }
+    :open_link(chosen) => tab.visit("/?toss={chosen.name}_800_150_-40_0_230")
+    :toss => tab.press_in("4 mo", "t")
+    :finish => tab.press_in("4 mo", "s")
+    :use_again => if not is_locked and tab.count(css("tbody button")) > 0 {
+      tab.click("Use again: toss 1")
+    }
+  }
+}
+
+test "however the suitcases were set, a reload finds each as it was last seen" (steps: Steps) {
+  tab = open_tab("/")
+  var seen = Map<Text, Text>()
+  for step in steps {
+    take_step(tab, step)
+    seen[text_of(tab, ".name.destination")] = settings(tab)
+  }
+
+  tab.reload()
+  for world, expected in seen {
+    pick(tab, world)
+    expect settings(tab) == expected
+  }
 }
