@@ -1,3 +1,4 @@
+import random
 import test_tabs { BrowserTab, css, open_tab, wait }
 
 import ./helpers { enter, fields, pick, set_plan, settings, text_of, to_mars, toss_and_skip }
@@ -109,7 +110,25 @@ type Step =
   | finish
   | use_again
 
-type Steps = List<Step> where it.size <= 6
+// A page is slow to open, so a few long runs take the place of many short ones. Each run has every
+// kind of step.
+fn shuffled_steps(seed: u8) -> List<Step> {
+  var rng = random.new(seed), steps = List<Step>()
+  for _ in 0..2 {
+    steps.extend([
+      :pick(Parcel.all[rng.below(Parcel.all.size)]),
+      :enter(Setting.all[rng.below(Setting.all.size)], u8(rng.below(256))),
+      :delay,
+      :open_link(Parcel.all[rng.below(Parcel.all.size)]),
+      :toss,
+      :finish,
+      :use_again,
+    ])
+  }
+
+  rng.shuffle(edit steps)
+  steps
+}
 
 fn take_step(tab: BrowserTab, step: Step) {
   is_locked = tab.is_disabled("Tilt")
@@ -126,10 +145,11 @@ fn take_step(tab: BrowserTab, step: Step) {
   }
 }
 
-test "however the suitcases were set, a reload finds each as it was last seen" (steps: Steps) {
+test "however the suitcases were set, a reload finds each as it was last seen" {
+  set_time_limit(120s)
   tab = open_tab("/")
   var seen = Map<Text, Text>()
-  for step in steps {
+  for step in shuffled_steps(u8(each(0..6))) {
     take_step(tab, step)
     seen[text_of(tab, ".name.destination")] = settings(tab)
   }
