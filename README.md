@@ -15,7 +15,7 @@ It's a page of HTML and SVG, written in Stet. Stet's pages are experimental, and
 3. Toss it (T). You can pause (P), skip (S), rewind or change the speed, but you can't touch the sail.
 4. Read the label, and try again. After a miss, the clerk will give you a tip if you ask.
 
-An early delivery earns a gold stamp. The browser keeps each parcel's last eight tosses and its earliest delivery, and "Copy a link" hands your settings to a friend.
+An early delivery earns a gold stamp. The browser keeps each parcel's settings, its last eight tosses and its earliest delivery, and "Copy a link" hands your settings to a friend.
 
 ## The rules, and what's proved
 
@@ -29,9 +29,9 @@ An early delivery earns a gold stamp. The browser keeps each parcel's last eight
 | The arrival day is the handover, or a miss's closest approach. | The handover is the first close and gentle day that isn't followed at once by a nearer one, so it's in the first good pass. Of two equally close days, the label has the earlier. The postmark is "Express" just when the handover is by the express day. | That the page shows that day and that postmark. |
 | Playback speed never changes the arrival day. | A toss is worked out before it's played. Whatever frames, speeds and rewinds follow, any label that's recorded is the one that was worked out. | How fast the clock runs, and that the page shows that label and draws that voyage. |
 | The settings are locked in flight. | Until a flight ends, the suitcase is set as it was tossed, whatever move is made and whatever another tab saves. A new plan or a second toss changes nothing then, and is taken at any other time. | That the controls show those settings, and are disabled. |
-| A toss is recorded just once. | The `Desk` gives each toss back once, on the move that ends its flight, and never for a replay. The page saves nothing but what the desk has given back. | That `courier.make` saves what it's given, and only once, and that no handler replaces the desk. |
+| A toss is recorded just once. | The `Desk` gives each toss back once, on the move that ends its flight, and never for a replay. Only `courier.record` and `courier.keep_settings` save anything, and `record` is only given what the desk has given back. | What those two save, that `courier.make` records what it's given, and only once, and that no handler replaces the desk. |
 | A stamp is earned by a delivery, and kept. | Adding a toss puts it at the top of its own parcel's logbook, and leaves the other five alone. Only a delivery earns a stamp, and only an earlier delivery replaces it. | Saving the histories and reading them back, and drawing the stamps. |
-| A copied link opens its parcel with exactly the sender's settings. | The code for any parcel, with any settings in its calendar, reads back as just those. Any other code is refused. | Putting the code in an address and taking it out. Also that opening one records nothing and keeps what's been earned. |
+| A copied link opens its parcel with exactly the sender's settings. | The code for any parcel, with any settings in its calendar, reads back as just those. Any other code is refused. | Putting the code in an address and taking it out. Also that opening one records no toss and keeps what's been earned. |
 
 The proofs are about calls that return, and don't rule out a panic. Those about what the page saves rest on Stet's experimental model of a page. Two tabs that save within a few milliseconds of each other can lose a toss, because a browser has no lock on its storage.
 
@@ -51,14 +51,15 @@ Tests also show that every gold stamp can be won, and that the clerk's tips deli
 - A parcel is handed over when its first close and gentle pass stops drawing nearer, or is about to get too fast. The sail may still be open. For a miss, the speed of arrival is the speed at the closest approach.
 - The label rounds up, so a miss never reads as if it had met the limit.
 - A suitcase is scorched within 0.2 AU of the sun, and lost beyond the chart's rim.
-- Picking up another parcel finishes and records a toss that's in flight. A reload drops it.
+- Picking up another parcel finishes and records a toss that's in flight. A reload drops it, but keeps its settings.
+- The page opens with the parcel whose suitcase was last set or tossed. Open tabs each have their own settings, and the latest for each parcel are the ones that are kept. A link replaces its parcel's.
 
 ## The code
 
 Everything is in site/src, with each file's tests and styles beside it.
 
 - **Rules,** with no vars or views: `sail`, `orbit`, `worlds` and `shadows` are the physics. `flight` flies a `plan`, `delivery` judges it, and `voyage` joins the two for one of the `parcels`. Then come `playback`, `history`, `advice` and `link`, and `desk` has the rules for the player's moves.
-- **State:** `courier`, which holds the desk and saves the histories.
+- **State:** `courier`, which holds the desk and saves the settings and the histories.
 - **Views:** `app` lays out the `stamps`, the `planner`, the `stage`, the `travel_label`, the clerk's `note`, the `gauges` and the `logbook`.
 
 It uses Stet's look, icons, tabs, range slider, dialog, toasts, shortcuts and data table. It leaves out extra/zoomable, because each chart is scaled to its whole route, and a zoomed view would lose the suitcase within a second. It leaves out tooltips, because all but the play and skip buttons have their words on them.

@@ -13,8 +13,8 @@ import ./stage { Stage }
 import ./stamps { Stamps }
 import ./travel_label { TravelLabel }
 
-// No handler saves anything but a voyage that the desk has given back.
-claim never uses Storage.set except [courier.record]
+// Only these two save anything, and `record` is only given a voyage that the desk has given back.
+claim never uses Storage.set except [courier.record, courier.keep_settings]
 
 claim before courier.record(ended) {
   any Desk.make returned some(given) { identical(given, ended) }

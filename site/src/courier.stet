@@ -1,7 +1,7 @@
-// The page's state: the courier's desk, and the histories that are saved.
+// The page's state: the courier's desk, and the settings and histories that are saved.
 import storage
 
-import ./desk { Desk, Move }
+import ./desk { Desk, Move, Suitcases }
 import ./history { Histories }
 import ./parcels { Parcel }
 import ./plan { Plan, Setting }
@@ -11,7 +11,10 @@ import ./voyage { Voyage }
 // A hidden tab gets no frames, so a longer gap than this many milliseconds counts as this one.
 const longest_frame = 250
 
-var desk = Desk()
+// The desk reads this only as the page opens, so another tab's settings don't move this one's.
+live suitcases = storage.slot("suitcases", Suitcases {})
+
+var desk = Desk(@suitcases.value)
 pub var speed = Speed.season
 
 // This is the desk's voyage. As a live value, its long log would be compared at every frame.
@@ -63,6 +66,14 @@ fn make(move: Move) {
   ended = @desk.make(move, @history)
   if move is :toss | :pick_up(_) { @voyage = @desk.voyage }
   if ended is some(voyage) { record(voyage) }
+  if move is :adopt(_) | :toss { keep_settings(@parcel, @plan) }
+}
+
+fn keep_settings(in_hand: Parcel, settings: Plan) {
+  @suitcases.change(it => {
+    it.last_set = in_hand
+    it.plans[in_hand] = settings
+  })
 }
 
 fn record(ended: Frozen<Voyage>) { @saved.change(it => it.add(ended)) }

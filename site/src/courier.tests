@@ -160,3 +160,28 @@ test "however the suitcases were set, a reload finds each as it was last seen" {
     expect settings(tab) == expected
   }
 }
+
+test "two tabs each keep their own settings, and the latest for each parcel are saved" {
+  (first, second) = (open_tab("/"), open_tab("/"))
+  enter(first, "Tilt", "10")
+  expect settings(second) == "500 30 35 20 520"
+  enter(second, "Tilt", "20")
+  pick(first, "Venus")
+  enter(first, "Tilt", "-30")
+  pick(first, "Mars")
+  expect settings(first) == "500 30 10 20 520"
+
+  later = open_tab("/")
+  expect settings(later) == "500 150 -30 20 300"
+  pick(later, "Mars")
+  expect settings(later) == "500 30 20 20 520"
+}
+
+test "without saved settings that can be read, a suitcase is set as it was last tossed" {
+  tab = open_tab("/")
+  set_plan(tab, to_mars)
+  toss_and_skip(tab)
+  tab.store(:local, "suitcases", each(none, some("[1, 2")))
+  tab.reload()
+  expect settings(tab) == to_mars and rows(tab) == "No. 1 | Delivered"
+}

@@ -1,4 +1,6 @@
 // What each of the player's moves does to the parcel in hand, its suitcase and its latest toss.
+import json { Json }
+
 import ./history { History }
 import ./parcels { Parcel }
 import ./plan { Plan }
@@ -16,12 +18,16 @@ pub type Move =
   | seek(day: Int)
   | frame(milliseconds: u16, speed: Speed)
 
+// How the suitcases were left, for the next time that the page is opened.
+pub data Suitcases { last_set: Parcel = :marmalade, plans: Map<Parcel, Plan> = Map() }
+pub Suitcases is Json
+
 pub type Desk {
-  pub readonly parcel: Parcel = :marmalade,
+  pub readonly parcel: Parcel,
   pub readonly mode: Mode = :planning,
   pub readonly voyage: Frozen<Voyage>? = none,
   pub readonly playback: Playback? = none,
-  drafts: Map<Parcel, Plan> = Map(),
+  drafts: Map<Parcel, Plan>,
 }
   // What's played is the latest toss of the parcel in hand, so any label that's shown is its own.
   claim (@voyage is none) == (@playback is none)
@@ -32,7 +38,7 @@ pub type Desk {
   // In flight, the chart shows the toss, and the suitcase is set just as it was tossed.
   claim if @is_in_flight() { @mode != :planning and @drafts.get(@parcel) == @voyage?.plan }
 
-pub fn Desk.new() -> Desk { Desk {} }
+pub fn Desk.new(left: Suitcases) -> Desk { Desk { parcel: left.last_set, drafts: left.plans } }
 
 pub fn Desk.is_in_flight(self) -> Bool { @playback is some(playback) and playback.recorded is none }
 

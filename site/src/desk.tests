@@ -5,7 +5,7 @@ type Moves = List<Move> where it.size <= 30
 // The model only knows whether a toss is in the air, and how far it has gone.
 test "any moves give back each toss once, when its time is up or it's put down" (moves: Moves) {
   history = Histories {}.about(:marmalade)
-  var desk = Desk(), in_air: Frozen<Voyage>? = none, thousandths = 0, is_paused = false
+  var desk = Desk(Suitcases {}), in_air: Frozen<Voyage>? = none, thousandths = 0, is_paused = false
   for move in moves {
     plan = desk.plan(history)
     var expected: Frozen<Voyage>? = none
