@@ -66,3 +66,16 @@ test "a damaged save doesn't stop the game" {
   toss_and_skip(tab)
   expect text_of(tab, ".stamp.delivered b") == "Mars"
 }
+
+const unreadable = "Your saved stamps and logbooks couldn't be read, so the round starts afresh."
+
+test "a player whose stamps can't be read is told so" {
+  tab = open_tab("/")
+  set_plan(tab, to_mars)
+  toss_and_skip(tab)
+  saved = tab.stored(:local, "histories") else panic("nothing was saved")
+  tab.store(:local, "histories", saved.replace("\"tilt\":35", "\"tilt\":95"))
+  tab.reload()
+  wait(1m)
+  expect tab.count(css(".stamp.waiting")) == 6 and tab.is_visible(unreadable)
+}
