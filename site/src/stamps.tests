@@ -79,3 +79,22 @@ test "a player whose stamps can't be read is told so" {
   wait(1m)
   expect tab.count(css(".stamp.waiting")) == 6 and tab.is_visible(unreadable)
 }
+
+test "a save that's cut short or from a later version shows its stamp or the warning, never both" {
+  set_time_limit(120s)
+  tab = open_tab("/")
+  expect not tab.is_visible(unreadable)
+  set_plan(tab, to_mars)
+  toss_and_skip(tab)
+  saved = tab.stored(:local, "histories") else panic("nothing was saved")
+  var texts = List.filled_by(6, i => copy saved.first_bytes(i * saved.size / 6))
+  for word in ["marmalade", "delivered", "800"] { texts.push(saved.replace(word, "{word}0")) }
+  texts.push(saved)
+  for text in texts {
+    tab.store(:local, "histories", saved)
+    tab.store(:local, "histories", text)
+    expect tab.count(css(".stamp.delivered")) == 1 and not tab.is_visible(unreadable)
+    tab.reload()
+    expect tab.count(css(".stamp.delivered")) + tab.count(css("p", text: unreadable)) == 1
+  }
+}
