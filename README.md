@@ -53,6 +53,7 @@ Tests also show that every gold stamp can be won, and that the clerk's tips deli
 - A suitcase is scorched within 0.2 AU of the sun, and lost beyond the chart's rim.
 - Picking up another parcel finishes and records a toss that's in flight. A reload drops it, but keeps its settings.
 - The page opens with the parcel whose suitcase was last set or tossed. Open tabs each have their own settings, and the latest for each parcel are the ones that are kept. A link replaces its parcel's.
+- If the saved stamps and logbooks can't be read, the page says so and starts afresh. The next toss moves the old text to "histories.unread" in the browser's storage.
 
 ## The code
 

@@ -8,6 +8,7 @@
 header { display: flex; flex-wrap: wrap; align-items: center; justify-content: space-between; gap: 10px 24px; margin-bottom: 12px; }
 h1 { font-size: 29px; letter-spacing: 0; }
 hgroup p { margin: 0; color: var(--faint); font: italic 16px var(--font-heading); }
+.warning { flex-basis: 100%; margin: 0; color: var(--coral); }
 
 .desk {
   display: grid;

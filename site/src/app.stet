@@ -34,6 +34,11 @@ view Page() {
         <p>"Set it, toss it, and leave the rest to sunlight."</p>
       </hgroup>
       <Stamps/>
+      if courier.are_histories_lost {
+        <p class="warning" role="alert">
+          "Your saved stamps and logbooks couldn't be read, so the round starts afresh."
+        </p>
+      }
     </header>
     <main>
       <tabs.Panel id="parcels" class="desk">

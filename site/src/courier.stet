@@ -23,6 +23,7 @@ tested claim @voyage?.plan == @desk.voyage?.plan and @voyage?.label == @desk.voy
 
 live saved = storage.slot("histories", Histories {})
 pub live histories = @saved.value
+pub live are_histories_lost = @saved.is_unreadable and @saved.found is none
 pub live history = @histories.about(@parcel)
 
 pub live parcel = @desk.parcel
