@@ -31,7 +31,7 @@ An early delivery earns a gold stamp. The browser keeps each parcel's settings, 
 | The settings are locked in flight. | Until a flight ends, the suitcase is set as it was tossed, whatever move is made and whatever another tab saves. A new plan or a second toss changes nothing then, and is taken at any other time. | That the controls show those settings, and are disabled. |
 | A toss is recorded just once. | The `Desk` gives each toss back once, on the move that ends its flight, and never for a replay. Only `courier.record` and `courier.keep_settings` save anything, and `record` is only given what the desk has given back. | What those two save, that `courier.make` records what it's given, and only once, and that no handler replaces the desk. |
 | A stamp is earned by a delivery, and kept. | Adding a toss puts it at the top of its own parcel's logbook, and leaves the other five alone. Only a delivery earns a stamp, and only an earlier delivery replaces it. | Saving the histories and reading them back, and drawing the stamps. |
-| A copied link opens its parcel with exactly the sender's settings. | The code for any parcel, with any settings in its calendar, reads back as just those. Any other code is refused. | Putting the code in an address and taking it out. Also that opening one records no toss and keeps what's been earned. |
+| A copied link opens its parcel with exactly the sender's settings. | The code for any parcel, with any settings in its calendar, reads back as just those. Any other code is refused. The first plans are in their calendars, and no control or tip takes a plan out of one. | Putting the code in an address and taking it out, and that each control is given its own parcel's calendar. Saved settings are taken on trust. Also that opening one records no toss and keeps what's been earned. |
 
 The proofs are about calls that return, and don't rule out a panic. Those about what the page saves rest on Stet's experimental model of a page. Two tabs that save within a few milliseconds of each other can lose a toss, because a browser has no lock on its storage.
 

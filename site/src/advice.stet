@@ -27,6 +27,11 @@ table notch(setting: Setting) -> Int {
 }
 
 pub fn Tip.applied(self, parcel: Parcel, plan: Plan) -> Plan {
+  // Settings that ran past the calendar would make a link that nobody could open.
+  claim if plan.folds <= parcels.chart(parcel).last_day {
+    result.folds <= parcels.chart(parcel).last_day
+  }
+
   last_day = parcels.chart(parcel).last_day
   match self {
     :set(setting, value) => plan.changed(setting, value, last_day)

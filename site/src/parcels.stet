@@ -63,3 +63,5 @@ pub table first_plan(parcel: Parcel) -> Plan {
   :comb      => Plan { speed: 500, heading: 0, tilt: 35, opens: 20, folds: 900 }
   :cake      => Plan { speed: 500, heading: 0, tilt: 35, opens: 20, folds: 2000 }
 }
+
+claim every parcel: Parcel { first_plan(parcel).folds <= chart(parcel).last_day }
