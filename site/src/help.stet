@@ -56,7 +56,7 @@ view Handbook() {
       </li>
       <li>
         <b>"Arrive gently. "</b>
-        "You have to be inside the green ring, and nearly match the world's speed and direction, on the same day."
+        "You have to be inside the green ring, and nearly match the world's speed and direction, on the same day. While that lasts and you're still drawing nearer, the recipient waits, and it's the day of the handover that counts for gold."
       </li>
     </ul>
     <shortcuts.Sheet commands={commands}/>

@@ -81,3 +81,14 @@ test "a fast flyby before a delivery is the closest approach, but not the arriva
   expect text_of(tab, "tbody td").ends_with("| 2.9 million km | 1.93 km/s | 1030 | Use again")
   expect text_of(tab, ".stamp.delivered small") == "✓ Day 1030"
 }
+
+test "a parcel that's close and gentle in time for gold can still be handed over too late" {
+  tab = open_tab("/?toss=marmalade_2350_105_29_17_1110")
+  toss_and_skip(tab)
+  tab.type("Day of the voyage", "600")
+  expect text_of(tab, ".gauge b") == "11.1 million km | 0.54 km/s"
+  expect text_of(tab, ".entry, .postmark")
+    == "9.9 million km, day 675 | 0.79 km/s | Day 675 | Delivered"
+  tab.click("How to play")
+  expect tab.has_text(css("dialog"), "it's the day of the handover that counts for gold")
+}
