@@ -8,6 +8,15 @@ You're a courier whose suitcase opens into a mirror sail. Set the throw, the sai
 
 It's a page of HTML and SVG, written in Stet. Stet's pages are experimental, and this one has only been tried in Chromium.
 
+## Questions for the owner
+
+The brief doesn't settle these, and each should be answered before a release. The counts come from a one-off run of 40,000 random plans for each parcel, in a separate copy of the physics. Of those, 1,205 were delivered.
+
+1. **Should gold go by the first good day?** It goes by the handover, which waits while the suitcase draws nearer, in one case for 383 days. Of 139 tosses that were close and gentle by their express day, 51 missed gold, including 40 of the 58 for Mars. `?toss=marmalade_2350_105_29_17_1110` meets the terms from day 540, and is handed over on day 675, with gold due by 650. Handing over on the first good day would be plainer, but would change most arrival days and make gold easier.
+2. **Is one reading a day enough?** Light, distance and speed are read daily, so a sail can gain or lose up to half a day's push at each edge of a shadow. Among the deliveries and near misses, reading the light continuously with finer steps changed 40 verdicts, and finer steps alone changed 3. Six misses were close and gentle only between two readings, and a closest approach was overstated by up to 244,000 km. Reading more often would be truer, but slower, and would change the results of links that have been shared.
+3. **Should a toss that's cut off by a reload count?** It's dropped, and can be tossed again with the same result. It could instead be recorded when it's tossed, and hidden until it lands.
+4. **Are stamps worth sturdier storage?** In Chromium, two windows that ended a flight within 5 ms of each other lost a toss in 9 tries of 12, and none did at 20 ms. A browser that's killed can lose its last minute of saves. Stet's `storage.records` is made to survive both, but existing saves would have to be moved into it.
+
 ## How to play
 
 1. Pick a parcel by its stamp. Its travel label says how close and how gently it has to arrive.
@@ -33,7 +42,7 @@ An early delivery earns a gold stamp. The browser keeps each parcel's settings, 
 | A stamp is earned by a delivery, and kept. | Adding a toss puts it at the top of its own parcel's logbook, and leaves the other five alone. Only a delivery earns a stamp, and only an earlier delivery replaces it. | Saving the histories and reading them back, and drawing the stamps. |
 | A copied link opens its parcel with exactly the sender's settings. | The code for any parcel, with any settings in its calendar, reads back as just those. Any other code is refused. The first plans are in their calendars, and no control or tip takes a plan out of one. | Putting the code in an address and taking it out, and that each control is given its own parcel's calendar. Saved settings are taken on trust. Also that opening one records no toss and keeps what's been earned. |
 
-The proofs are about calls that return, and don't rule out a panic. Those about what the page saves rest on Stet's experimental model of a page. Two tabs that save within a few milliseconds of each other can lose a toss, because a browser has no lock on its storage.
+The proofs are about calls that return, and don't rule out a panic. Those about what the page saves rest on Stet's experimental model of a page.
 
 The physics is tested against site/src/reference.tests, a separate and finer integration with its own constants, orbits and shadows.
 
