@@ -8,15 +8,6 @@ You're a courier whose suitcase opens into a mirror sail. Set the throw, the sai
 
 It's a page of HTML and SVG, written in Stet. Stet's pages are experimental, and this one has only been tried in Chromium.
 
-## Questions for the owner
-
-The brief doesn't settle these, and each should be answered before a release. The counts come from a one-off run of 40,000 random plans for each parcel, in a separate copy of the physics. Of those, 1,205 were delivered.
-
-1. **Should gold go by the first good day?** It goes by the handover, which waits while the suitcase draws nearer, in one case for 383 days. Of 139 tosses that were close and gentle by their express day, 51 missed gold, including 40 of the 58 for Mars. `?toss=marmalade_2350_105_29_17_1110` meets the terms from day 540, and is handed over on day 675, with gold due by 650. Handing over on the first good day would be plainer, but would change most arrival days and make gold easier.
-2. **Is one reading a day enough?** Light, distance and speed are read daily, so a sail can gain or lose up to half a day's push at each edge of a shadow. Among the deliveries and near misses, reading the light continuously with finer steps changed 40 verdicts, and finer steps alone changed 3. Six misses were close and gentle only between two readings, and a closest approach was overstated by up to 244,000 km. Reading more often would be truer, but slower, and would change the results of links that have been shared.
-3. **Should a toss that's cut off by a reload count?** It's dropped, and can be tossed again with the same result. It could instead be recorded when it's tossed, and hidden until it lands.
-4. **Are stamps worth sturdier storage?** In Chromium, two windows that ended a flight within 5 ms of each other lost a toss in 9 tries of 12, and none did at 20 ms. A browser that's killed can lose its last minute of saves. Stet's `storage.records` is made to survive both, but existing saves would have to be moved into it.
-
 ## How to play
 
 1. Pick a parcel by its stamp. Its travel label says how close and how gently it has to arrive.
@@ -24,7 +15,7 @@ The brief doesn't settle these, and each should be answered before a release. Th
 3. Toss it (T). You can pause (P), skip (S), rewind or change the speed, but you can't touch the sail.
 4. Read the label, and try again. After a miss, the clerk will give you a tip if you ask.
 
-An early delivery earns a gold stamp. The browser keeps each parcel's settings, its last eight tosses and its earliest delivery, and "Copy a link" hands your settings to a friend.
+A toss earns a gold stamp if it's both close and gentle on any day up to and including its parcel's express day. The browser keeps each parcel's settings, its last eight tosses and its earliest delivery, and "Copy a link" hands your settings to a friend.
 
 ## The rules, and what's proved
 
@@ -55,14 +46,18 @@ Tests also show that every gold stamp can be won, and that the clerk's tips deli
 ## What the brief left open
 
 - The solar system is flat, and only the sun has gravity. The planets go in circles at their real distances, but are drawn far larger than life, and their shadows are as large as they look. Nothing collides.
-- Every toss starts on day 0, under the same sky. Light, distance and speed are read once a day, so a fast flyby may have been a little closer between two readings.
+- Every toss starts on day 0, under the same sky.
+- The flight goes in steps of one day, and light, distance and speed are read once a day. Those are rules of the game, so that friends' links keep their flights. A sail can gain or lose up to half a day's push at a shadow's edge, and nothing counts that happens between two readings.
 - The tilt goes up to 80° either way. Facing the sun, the sail feels 6% of the sun's pull. Some of the push is always outward, so at a slight backward tilt the suitcase swings wide before it winds in.
-- A parcel is handed over when its first close and gentle pass stops drawing nearer, or is about to get too fast. The sail may still be open. For a miss, the speed of arrival is the speed at the closest approach.
+- A parcel is handed over when its first close and gentle pass stops drawing nearer, or is about to get too fast. A wait that has begun by the express day ends on that day at the latest, so it never costs a gold stamp. The voyage ends at the handover, and the sail may still be open.
+- For a miss, the speed of arrival is the speed at the closest approach.
 - The label rounds up, so a miss never reads as if it had met the limit.
 - A suitcase is scorched within 0.2 AU of the sun, and lost beyond the chart's rim.
-- Picking up another parcel finishes and records a toss that's in flight. A reload drops it, but keeps its settings.
+- Picking up another parcel finishes and records a toss that's in flight. A toss that's cut off by a reload is dropped, but its settings are kept.
+- Only recording a finished toss changes the stamps and logbooks, and changing the settings never does. Saved rows and stamps aren't judged again, so one from before the wait ended on the express day may say "Delivered" for a plan that would now earn gold. Tossing it again adds a new row.
 - The page opens with the parcel whose suitcase was last set or tossed. Open tabs each have their own settings, and the latest for each parcel are the ones that are kept. A link replaces its parcel's.
 - If the saved stamps and logbooks can't be read, the page says so and starts afresh. The next toss moves the old text to "histories.unread" in the browser's storage.
+- Saves are in the browser's local storage, which has two limits. If two windows end a flight within a few milliseconds of each other, one toss can be lost. A browser that's killed can lose its last minute of saves.
 
 ## The code
 
