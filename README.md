@@ -26,7 +26,8 @@ A toss earns a gold stamp if it's both close and gentle on any day up to and inc
 | One tilt spirals outward, and the other drops sunward. | Within those distances, the push leans anticlockwise at every positive tilt, and clockwise at every negative one. | That orbits stay anticlockwise. At all 161 tilts, that the spiral has the rate that theory gives, and that each lap is wider or tighter than the last. |
 | A toss flies its whole plan. | Its log starts from the plan's throw, has the plan's tilt throughout, and skips no day. It stops at a delivery, the first mishap or the parcel's last day, and no sooner. | Turning the throw into a velocity, and finding a mishap. |
 | Delivery needs a close pass and a gentle speed. | A parcel is delivered if, and only if, both readings are within their limits on one day of its flight. The label has the readings for the days that it names, and no day's was closer. Rounding a figure for the label never takes it across its limit. | Where the worlds are, measuring the distance and the speed, and printing them. |
-| The arrival day is the handover, or a miss's closest approach. | The handover is the first close and gentle day that isn't followed at once by a nearer one, so it's in the first good pass. Of two equally close days, the label has the earlier. The postmark is "Express" just when the handover is by the express day. | That the page shows that day and that postmark. |
+| The arrival day is the handover, or a miss's closest approach. | The handover is the first close and gentle day that either is the express day or isn't followed at once by a nearer one, so it's in the first good pass. Of two equally close days, the label has the earlier. | That the page shows that day. |
+| The wait never costs a gold stamp. | A toss is "Express" if, and only if, it's both close and gentle on some day up to and including its express day. Its handover is then by that day. | That the page shows that postmark and that stamp. |
 | Playback speed never changes the arrival day. | A toss is worked out before it's played. Whatever frames, speeds and rewinds follow, any label that's recorded is the one that was worked out. | How fast the clock runs, and that the page shows that label and draws that voyage. |
 | The settings are locked in flight. | Until a flight ends, the suitcase is set as it was tossed, whatever move is made and whatever another tab saves. A new plan or a second toss changes nothing then, and is taken at any other time. | That the controls show those settings, and are disabled. |
 | A toss is recorded just once. | The `Desk` gives each toss back once, on the move that ends its flight, and never for a replay. Only `courier.record` and `courier.keep_settings` save anything, and `record` is only given what the desk has given back. | What those two save, that `courier.make` records what it's given, and only once, and that no handler replaces the desk. |

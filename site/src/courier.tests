@@ -78,7 +78,7 @@ test "another tab's toss of the same parcel doesn't reset one in flight, and bot
 
   first.click("Skip to the end")
   expect rows(second) == "No. 2 | Too far | No. 1 | Delivered"
-  expect text_of(second, ".stamp.delivered small") == "✓ Day 762"
+  expect text_of(second, ".stamp.delivered small") == "✓ Day 732"
 }
 
 test "a toss still ends and gets its label when the browser can't save it" {

@@ -30,7 +30,7 @@ pub Label is Json
 pub Label is Fields
 
 // `readings` has one for each day from the toss.
-pub fn judge(readings: [Reading], terms: Terms) -> Label {
+pub fn judge(readings: [Reading], terms: Terms, express_day: Int) -> Label {
   proved require readings.size > 0
 
   // Delivery needs a close pass and a gentle speed on one and the same day, and nothing more.
@@ -44,10 +44,14 @@ pub fn judge(readings: [Reading], terms: Terms) -> Label {
 
   // The day of arrival is the handover, or for a miss, the closest approach.
   claim if result.verdict == :delivered {
-    is_handover(readings, terms, result.arrival_day)
+    is_handover(readings, terms, express_day, result.arrival_day)
   } else {
     result.arrival_day == result.closest_day
   }
+
+  // The wait never costs a gold stamp, and nobody gets one who wasn't there in time.
+  claim (result.verdict == :delivered and result.arrival_day <= express_day)
+    == (any day, it in readings { day <= express_day and meets(it, terms) })
 
   // A recipient who could have had the parcel never lets it go and waits for another pass.
   claim every good in 0..result.arrival_day {
@@ -69,7 +73,7 @@ pub fn judge(readings: [Reading], terms: Terms) -> Label {
   // In a tie, the label names the earliest day.
   claim every day in 0..result.closest_day { result.closest.km < readings[day].km }
 
-  if handover_day(readings, terms) is some(day) {
+  if handover_day(readings, terms, express_day) is some(day) {
     return label_for(readings, :delivered, day, closest_day(readings[..day + 1]))
   }
 
@@ -78,17 +82,18 @@ pub fn judge(readings: [Reading], terms: Terms) -> Label {
   label_for(readings, verdict, closest, closest)
 }
 
-// The handover is on the first day that meets the terms and isn't followed by a nearer one that
-// does.
-pub spec fn is_handover(readings: [Reading], terms: Terms, day: Int) -> Bool {
+// The handover is on the first day that meets the terms, and either is the express day or isn't
+// followed by a nearer one that meets them.
+pub spec fn is_handover(readings: [Reading], terms: Terms, express_day: Int, day: Int) -> Bool {
   0 <= day < readings.size
-    and is_as_good_as_it_gets(readings, terms, day)
-    and every earlier in 0..day { not is_as_good_as_it_gets(readings, terms, earlier) }
+    and ends_the_wait(readings, terms, express_day, day)
+    and every earlier in 0..day { not ends_the_wait(readings, terms, express_day, earlier) }
 }
 
-spec fn is_as_good_as_it_gets(readings: [Reading], terms: Terms, day: Int) -> Bool {
+spec fn ends_the_wait(readings: [Reading], terms: Terms, express_day: Int, day: Int) -> Bool {
   meets(readings[day], terms)
-    and (day == readings.size - 1
+    and (day == express_day
+      or day == readings.size - 1
       or not meets(readings[day + 1], terms)
       or readings[day + 1].km >= readings[day].km)
 }
@@ -109,10 +114,14 @@ fn label_for(readings: [Reading], verdict: Verdict, arrival: Size, closest: Size
 }
 
 // From the first day that the terms are met, the recipient waits for as long as they're still met
-// and the suitcase is still drawing nearer.
-fn handover_day(readings: [Reading], terms: Terms) -> Size? {
+// and the suitcase is still drawing nearer. A wait that has begun by the express day ends on it at
+// the latest.
+fn handover_day(readings: [Reading], terms: Terms, express_day: Int) -> Size? {
   var day = try readings.find_where(it => terms.accepts(it))
-  while readings.get(day + 1) is some(next) and terms.accepts(next) and next.km < readings[day].km {
+  while day != express_day
+      and readings.get(day + 1) is some(next)
+      and terms.accepts(next)
+      and next.km < readings[day].km {
     day += 1
   }
 

@@ -56,7 +56,11 @@ view Handbook() {
       </li>
       <li>
         <b>"Arrive gently. "</b>
-        "You have to be inside the green ring, and nearly match the world's speed and direction, on the same day. While that lasts and you're still drawing nearer, the recipient waits, and it's the day of the handover that counts for gold."
+        "You have to be inside the green ring, and nearly match the world's speed and direction, on the same day. While that lasts and you're still drawing nearer, the recipient waits."
+      </li>
+      <li>
+        <b>"Go for gold. "</b>
+        "Be close and gentle on any day up to and including the label's day for gold, and the gold stamp is yours. A wait that has begun by that day ends on it at the latest."
       </li>
     </ul>
     <shortcuts.Sheet commands={commands}/>

@@ -37,7 +37,11 @@ pub fn toss_and_skip(tab: BrowserTab) {
 
 pub fn text_of(tab: BrowserTab, selector: Str) -> Text { tab.texts(css(selector)).join(" | ") }
 
-pub const to_mars = "800 60 35 70 650"
+// This is first close and gentle on day 683, which is too late for gold.
+pub const to_mars = "800 60 35 65 650"
 pub const to_mars_express = "2200 90 40 40 550"
+
+// This is close and gentle from day 540, and draws nearer until day 675.
+pub const to_mars_early = "2350 105 29 17 1110"
 
 pub fn pick(tab: BrowserTab, world: Str) { tab.click(css(".stamp b", text: world)) }

@@ -21,7 +21,7 @@ test "each parcel has its own address, terms and settings" {
 test "a stamp keeps the earliest delivery, and a reload keeps it and the last toss's settings" {
   tab = open_tab("/")
   for (plan, stamp) in [
-    (to_mars, "✓ Day 762"),
+    (to_mars, "✓ Day 732"),
     (to_mars_express, "★ Day 638"),
     (to_mars, "★ Day 638"),
     ("0 0 0 0 0", "★ Day 638"),
@@ -55,7 +55,7 @@ test "two tabs that fly at the same time both earn their stamps" {
   }
 
   wait(2s)
-  expect text_of(first, ".stamp:not(.waiting) small") == "✓ Day 762 | ★ Day 250"
+  expect text_of(first, ".stamp:not(.waiting) small") == "✓ Day 732 | ★ Day 250"
 }
 
 test "a damaged save doesn't stop the game" {

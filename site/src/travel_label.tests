@@ -1,6 +1,8 @@
 import test_tabs { css, open_tab, wait }
 
-import ./helpers { pick, set_plan, text_of, to_mars, to_mars_express, toss_and_skip }
+import ./helpers {
+  is_at, pick, place_of, set_plan, text_of, to_mars, to_mars_early, to_mars_express, toss_and_skip,
+}
 
 with test_tabs
 
@@ -26,8 +28,8 @@ test "a miss records its closest approach, and the clerk says where Mars was" {
     == "At the closest approach, Mars was 1° ahead and 23 million km farther from the sun."
 }
 
-// The distance is a hair over 3 million km, and is rounded up.
-const delivered = "3.1 million km, day 762 | 0.83 km/s | Day 762"
+// The speed is 1,953 m/s, and is rounded up.
+const delivered = "10.4 million km, day 732 | 1.96 km/s | Day 732"
 
 test "the arrival day is the same at every speed and frame rate" {
   (speed, frame_rate) = each(("1 mo", 4), ("4 mo", 7), ("1 yr", 60), ("3 yr", 144))
@@ -37,7 +39,7 @@ test "the arrival day is the same at every speed and frame rate" {
   tab.click(speed)
   tab.click("Toss the suitcase")
   wait(30s)
-  expect text_of(tab, ".entry") == delivered and text_of(tab, ".calendar b") == "Day 762"
+  expect text_of(tab, ".entry") == delivered and text_of(tab, ".calendar b") == "Day 732"
   expect text_of(tab, ".mark, .postmark") == "✓ | ✓ | Delivered"
 }
 
@@ -82,13 +84,51 @@ test "a fast flyby before a delivery is the closest approach, but not the arriva
   expect text_of(tab, ".stamp.delivered small") == "✓ Day 1030"
 }
 
-test "a parcel that's close and gentle in time for gold can still be handed over too late" {
+const on_express_day = "10.0 million km, day 650 | 0.69 km/s | Day 650 | Express"
+
+test "a wait that has begun in time for gold ends on the express day, and so does the voyage" {
   tab = open_tab("/?toss=marmalade_2350_105_29_17_1110")
   toss_and_skip(tab)
+  expect text_of(tab, ".entry, .postmark") == on_express_day
+  expect text_of(tab, ".calendar b, .gauge b") == "Day 650 | 10.0 million km | 0.69 km/s"
+  expect text_of(tab, "tbody td")
+    == "No. 1 | Express | 2350 m/s at 105° | 29° | 17 to 1110 | 10.0 million km | 0.69 km/s | 650 | Use again"
+  expect text_of(tab, ".stamp.express small") == "★ Day 650"
+  expect text_of(tab, ".remark").ends_with("That was quick enough for a gold stamp.")
+
+  // On day 650, Mars has come round to 130 + 650 * 360 / 687.2 = 110.5 degrees.
+  expect is_at(place_of(tab, ".world.mars"), -101.4, -270.8) and tab.count(css(".fireworks")) == 1
+  expect tab.attribute(css(".gauge:first-child polyline"), "points")?.split(' ').list().size == 651
+  tab.type("Day of the voyage", "675")
+  expect text_of(tab, ".calendar b") == "Day 650"
   tab.type("Day of the voyage", "600")
   expect text_of(tab, ".gauge b") == "11.1 million km | 0.54 km/s"
-  expect text_of(tab, ".entry, .postmark")
-    == "9.9 million km, day 675 | 0.79 km/s | Day 675 | Delivered"
+
   tab.click("How to play")
-  expect tab.has_text(css("dialog"), "it's the day of the handover that counts for gold")
+  expect tab.has_text(css("dialog"), "A wait that has begun by that day ends on it at the latest.")
+}
+
+test "a wait ends on the express day at every playback speed" {
+  tab = open_tab("/")
+  tab.set_frame_rate(7)
+  set_plan(tab, to_mars_early)
+  tab.click(each("1 mo", "4 mo", "1 yr", "3 yr"))
+  tab.click("Toss the suitcase")
+  wait(30s)
+  expect text_of(tab, ".entry, .postmark") == on_express_day
+  expect text_of(tab, ".calendar b") == "Day 650"
+}
+
+test "the express day is the last on which being close and gentle earns gold" {
+  (code, expected) = each(
+    // This is first close and gentle on day 270, and the next on day 271.
+    ("ice_850_155_-44_0_280", "8.3 million km, day 270 | 1.98 km/s | Day 270 | Express"),
+    ("ice_940_147_-43_0_260", "4.4 million km, day 313 | 0.92 km/s | Day 313 | Delivered"),
+    // This is still drawing nearer on its express day, and the next has stopped by then.
+    ("sun_hat_2210_144_-40_30_550", "0.7 million km, day 600 | 0.96 km/s | Day 600 | Express"),
+    ("marmalade_2200_90_40_40_550", "8.3 million km, day 638 | 0.67 km/s | Day 638 | Express"),
+  )
+  tab = open_tab("/?toss={code}")
+  toss_and_skip(tab)
+  expect text_of(tab, ".entry, .postmark") == expected
 }

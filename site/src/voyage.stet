@@ -64,15 +64,25 @@ pub fn Voyage.new(parcel: Parcel, plan: Plan) -> Voyage {
     delivery.is_handover(
       readings_of(flight.fly(plan, parcels.chart(parcel)), parcel.world),
       parcels.terms(parcel),
+      parcel.express_day,
       result.label.arrival_day,
     )
   } else {
     result.label.arrival_day == result.label.closest_day
   }
 
+  // A toss is Express just when it's close and gentle on some day up to its express day. This too
+  // is about the whole flight, so cutting it short can't hide such a day.
+  claim (result.outcome() == :express)
+    == any day, entry in flight.fly(plan, parcels.chart(parcel)) {
+      day <= parcel.express_day
+        and reading_of(entry, parcel.world, day).km <= parcels.terms(parcel).km
+        and reading_of(entry, parcel.world, day).mps <= parcels.terms(parcel).mps
+    }
+
   var log = flight.fly(plan, parcels.chart(parcel))
   var readings = readings_of(log, parcel.world)
-  label = delivery.judge(readings, parcels.terms(parcel))
+  label = delivery.judge(readings, parcels.terms(parcel), parcel.express_day)
   if label.verdict == :delivered {
     log.truncate(label.arrival_day + 1)
     readings.truncate(label.arrival_day + 1)

@@ -36,7 +36,8 @@ fn compare_with_reference(parcel: Parcel, plan: Plan) {
     expect (reading.km - finer[day].km).abs() < 50_000 and (reading.mps - finer[day].mps).abs() < 30
   }
 
-  (label, expected) = (voyage.label, delivery.judge(finer, parcels.terms(parcel)))
+  (label, expected) =
+    (voyage.label, delivery.judge(finer, parcels.terms(parcel), parcel.express_day))
   expect (label.verdict, label.arrival_day, label.closest_day)
     == (expected.verdict, expected.arrival_day, expected.closest_day)
 }
@@ -44,6 +45,19 @@ fn compare_with_reference(parcel: Parcel, plan: Plan) {
 test "each parcel's first plan and express route agree with the reference" {
   parcel = each(Parcel.all)
   compare_with_reference(parcel, each(parcels.first_plan(parcel), express_route(parcel)))
+}
+
+test "waits that begin before, on and after the express day agree with the reference" {
+  (parcel, plan, day) = each(
+    (Parcel.marmalade, Plan { speed: 2350, heading: 105, tilt: 29, opens: 17, folds: 1110 }, 650),
+    (Parcel.marmalade, Plan { speed: 800, heading: 60, tilt: 35, opens: 70, folds: 650 }, 650),
+    (Parcel.marmalade, Plan { speed: 800, heading: 60, tilt: 35, opens: 65, folds: 650 }, 732),
+    (Parcel.ice, Plan { speed: 850, heading: 155, tilt: -44, opens: 0, folds: 280 }, 270),
+    (Parcel.ice, Plan { speed: 940, heading: 147, tilt: -43, opens: 0, folds: 260 }, 313),
+    (Parcel.sun_hat, Plan { speed: 2210, heading: 144, tilt: -40, opens: 30, folds: 550 }, 600),
+  )
+  expect Voyage(parcel, plan).last_day() == day
+  compare_with_reference(parcel, plan)
 }
 
 // Small errors add up over many laps near the sun, so for any plan at all, the reference starts
@@ -72,7 +86,8 @@ test "each day of any flight has the reference's shadows, push and gravity" (
   }
 }
 
-// These figures come from an earlier program like reference.tests, which wasn't kept.
+// These figures come from an earlier program like reference.tests, which wasn't kept. It let
+// every wait run its course, as an express day of 0 does here.
 test "labels agree with a much finer integration" {
   (parcel, plan, verdict, day, km, mps) = each(
     (
@@ -101,7 +116,8 @@ test "labels agree with a much finer integration" {
     ),
   )
   compare_with_reference(parcel, plan)
-  label = Voyage(parcel, plan).label
+  readings = readings_of(flight.fly(plan, parcels.chart(parcel)), parcel.world)
+  label = delivery.judge(readings, parcels.terms(parcel), 0)
   expect label.verdict == verdict and (label.arrival_day - day).abs() <= 1
   expect (label.closest.km - km).abs() < 100_000 and (label.arrival.mps - mps).abs() < 30
 }
