@@ -33,6 +33,34 @@ test "a stamp keeps the earliest delivery, and a reload keeps it and the last to
   }
 }
 
+// The game saved this before a wait could end on the express day.
+const late_toss =
+  `{"number":1,"plan":{"speed":2350,"heading":105,"tilt":29,"opens":17,"folds":1110},`
+    + `"label":{"verdict":"delivered","arrival_day":675,"arrival":{"km":9855746,"mps":781},`
+    + `"closest_day":675,"closest":{"km":9855746,"mps":781}},"outcome":"delivered"}`
+
+test "a toss that was saved under the old rule stays as it was, and earns gold if it's made again" {
+  tab = open_tab("/")
+  tab.store(
+    :local,
+    "histories",
+    `{"by_parcel":[["marmalade",{"recent":[` + late_toss + `],"best":` + late_toss + `}]]}`,
+  )
+  tab.reload()
+  old_row = "No. 1 | Delivered | 2350 m/s at 105° | 29° | 17 to 1110 | 9.9 million km | 0.79 km/s | 675 | Use again"
+  expect text_of(tab, ".stamp.delivered small") == "✓ Day 675"
+    and text_of(tab, "tbody td") == old_row
+
+  tab.click("Use again: toss 1")
+  toss_and_skip(tab)
+  for is_reloaded in [false, true] {
+    if is_reloaded { tab.reload() }
+    expect text_of(tab, ".stamp.express small") == "★ Day 650"
+    expect text_of(tab, "tbody td")
+      == "No. 2 | Express | 2350 m/s at 105° | 29° | 17 to 1110 | 10.0 million km | 0.69 km/s | 650 | Use again | {old_row}"
+  }
+}
+
 test "picking up another parcel finishes the toss that's in flight, but the same one doesn't" {
   tab = open_tab("/")
   set_plan(tab, to_mars)
