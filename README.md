@@ -30,7 +30,8 @@ A toss earns a gold stamp if it's both close and gentle on any day up to and inc
 | The wait never costs a gold stamp. | A toss is "Express" if, and only if, it's both close and gentle on some day up to and including its express day. Its handover is then by that day. | That the page shows that postmark and that stamp. |
 | Playback speed never changes the arrival day. | A toss is worked out before it's played. Whatever frames, speeds and rewinds follow, any label that's recorded is the one that was worked out. | How fast the clock runs, and that the page shows that label and draws that voyage. |
 | The settings are locked in flight. | Until a flight ends, the suitcase is set as it was tossed, whatever move is made and whatever another tab saves. A new plan or a second toss changes nothing then, and is taken at any other time. | That the controls show those settings, and are disabled. |
-| A toss is recorded just once. | The `Desk` gives each toss back once, on the move that ends its flight, and never for a replay. Only `courier.record` and `courier.keep_settings` save anything, and `record` is only given what the desk has given back. | What those two save, that `courier.make` records what it's given, and only once, and that no handler replaces the desk. |
+| A toss is recorded just once. | The `Desk` gives each toss back once, on the move that ends its flight, and never for a replay. `courier.record` is only given what the desk has given back. | What `record` saves, that `courier.make` records what it's given, and only once, and that no handler replaces the desk. |
+| Changing the settings never changes a stamp or a logbook. | A change of settings gives nothing back to be recorded. Only `courier.record` and `shelf.change` can save anything. The second is one line, in a module that can't name the histories' slot, and the change that it's handed can't save. | That the shelf saves under its own key, which is all that keeps it from the histories in the browser's storage, and that settings survive a reload. |
 | A stamp is earned by a delivery, and kept. | Adding a toss puts it at the top of its own parcel's logbook, and leaves the other five alone. Only a delivery earns a stamp, and only an earlier delivery replaces it. | Saving the histories and reading them back, and drawing the stamps. |
 | A copied link opens its parcel with exactly the sender's settings. | The code for any parcel, with any settings in its calendar, reads back as just those. Any other code is refused. The first plans are in their calendars, and no control or tip takes a plan out of one. | Putting the code in an address and taking it out, and that each control is given its own parcel's calendar. Saved settings are taken on trust. Also that opening one records no toss and keeps what's been earned. |
 
@@ -65,7 +66,7 @@ Tests also show that every gold stamp can be won, and that the clerk's tips deli
 Everything is in site/src, with each file's tests and styles beside it.
 
 - **Rules,** with no vars or views: `sail`, `orbit`, `worlds` and `shadows` are the physics. `flight` flies a `plan`, `delivery` judges it, and `voyage` joins the two for one of the `parcels`. Then come `playback`, `history`, `advice` and `link`, and `desk` has the rules for the player's moves.
-- **State:** `courier`, which holds the desk and saves the settings and the histories.
+- **State:** `courier` holds the desk and saves the histories, and `shelf` saves the settings.
 - **Views:** `app` lays out the `stamps`, the `planner`, the `stage`, the `travel_label`, the clerk's `note`, the `gauges` and the `logbook`.
 
 It uses Stet's look, icons, tabs, range slider, dialog, toasts, shortcuts and data table. It leaves out extra/zoomable, because each chart is scaled to its whole route, and a zoomed view would lose the suitcase within a second. It leaves out tooltips, because all but the play and skip buttons have their words on them.

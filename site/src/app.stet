@@ -9,12 +9,14 @@ import ./logbook { Logbook }
 import ./note { Note }
 import ./planner { Planner }
 import ./sharing { ShareButton }
+import ./shelf
 import ./stage { Stage }
 import ./stamps { Stamps }
 import ./travel_label { TravelLabel }
 
-// Only these two save anything, and `record` is only given a voyage that the desk has given back.
-claim never uses Storage.set except [courier.record, courier.keep_settings]
+// Only recording a finished toss changes the stamps and logbooks. Nothing else saves but the shelf,
+// which can't reach them, and `record` is only given a voyage that the desk has given back.
+claim never uses Storage.set except [courier.record, shelf.change]
 
 claim before courier.record(ended) {
   any Desk.make returned some(given) { identical(given, ended) }

@@ -1,20 +1,19 @@
-// The page's state: the courier's desk, and the settings and histories that are saved.
+// The page's state: the courier's desk, and the histories that are saved.
 import storage
 
-import ./desk { Desk, Move, Suitcases }
+import ./desk { Desk, Move }
 import ./history { Histories }
 import ./parcels { Parcel }
 import ./plan { Plan, Setting }
 import ./playback { Speed }
+import ./shelf
 import ./voyage { Voyage }
 
 // A hidden tab gets no frames, so a longer gap than this many milliseconds counts as this one.
 const longest_frame = 250
 
-// The desk reads this only as the page opens, so another tab's settings don't move this one's.
-live suitcases = storage.slot("suitcases", Suitcases {})
-
-var desk = Desk(@suitcases.value)
+// The desk reads the shelf only as the page opens, so another tab's settings don't move this one's.
+var desk = Desk(shelf.suitcases)
 pub var speed = Speed.season
 
 // This is the desk's voyage. As a live value, its long log would be compared at every frame.
@@ -71,7 +70,7 @@ fn make(move: Move) {
 }
 
 fn keep_settings(in_hand: Parcel, settings: Plan) {
-  @suitcases.change(it => {
+  shelf.change(it => {
     it.last_set = in_hand
     it.plans[in_hand] = settings
   })

@@ -1,7 +1,9 @@
 import random
 import test_tabs { BrowserTab, css, open_tab, wait }
 
-import ./helpers { enter, fields, pick, set_plan, settings, text_of, to_mars, toss_and_skip }
+import ./helpers {
+  enter, fields, pick, set_plan, settings, text_of, to_mars, to_mars_express, toss_and_skip,
+}
 
 with test_tabs
 
@@ -101,6 +103,18 @@ test "a reload keeps the settings that came in a link, or that were in flight" {
     and tab.has_text(css(".logbook"), "will be kept here")
 }
 
+test "new settings survive a reload, and leave the stamp and the logbook as they were" {
+  tab = open_tab("/")
+  set_plan(tab, to_mars_express)
+  toss_and_skip(tab)
+  earned = tab.stored(:local, "histories")
+  enter(tab, "Strength", "0")
+  enter(tab, "Tilt", "80")
+  tab.reload()
+  expect settings(tab) == "0 90 80 40 550" and tab.stored(:local, "histories") == earned
+  expect text_of(tab, ".stamp.express small") == "★ Day 638" and rows(tab) == "No. 1 | Express"
+}
+
 type Step =
   | pick(Parcel)
   | enter(Setting, u8)
@@ -150,7 +164,11 @@ test "however the suitcases were set, a reload finds each as it was last seen" {
   tab = open_tab("/")
   var seen = Map<Text, Text>()
   for step in shuffled_steps(u8(each(0..6))) {
+    earned = tab.stored(:local, "histories")
     take_step(tab, step)
+
+    // Only the steps that can end a flight may touch the stamps and logbooks.
+    expect step is :finish | :pick(_) or tab.stored(:local, "histories") == earned
     seen[text_of(tab, ".name.destination")] = settings(tab)
   }
 

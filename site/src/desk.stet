@@ -60,6 +60,9 @@ pub fn Desk.make(edit self, move: Move, history: History) -> Frozen<Voyage>? {
   claim if was_in_flight and @is_in_flight() { identical(@voyage, old @voyage) }
   claim identical(result, if was_in_flight and not @is_in_flight() { old @voyage } else { none })
 
+  // Changing the settings never gives the caller anything to record.
+  claim if move is :adopt(_) { result is none }
+
   // A flight only ends at its last day, or when another parcel is picked up.
   claim if result is not none { @parcel != old @parcel or @playback?.is_at_end() == true }
   claim if was_in_flight and move is :seek(day) and old @voyage is some(voyage) {
