@@ -1,6 +1,6 @@
 # The Suitcase Solar Sail
 
-You're a courier whose suitcase opens into a mirror sail. Set the throw, the sail's tilt, and the days on which it opens and folds. Then toss it from the station, and watch sunlight wind its orbit toward another world. There are six parcels to deliver, from marmalade for Mars to a comb for a comet.
+You're a courier whose suitcase opens into a mirror sail. Set the throw, the sail's tilt, when it opens and folds, and the day that it leaves. Then toss it from the station, and watch sunlight wind its orbit toward another world. There are six parcels to deliver, from marmalade for Mars to a comb for a comet.
 
     stet run --watch    # serves it at http://127.0.0.1:8080, with Node 22.15 or later
     stet test           # some of the tests need Chromium
@@ -11,11 +11,28 @@ It's a page of HTML and SVG, written in Stet. Stet's pages are experimental, and
 ## How to play
 
 1. Pick a parcel by its stamp. Its travel label says how close and how gently it has to arrive.
-2. Set the suitcase. The pencil line shows where it will go, but not whether the world will be there.
-3. Toss it (T). You can pause (P), skip (S), rewind or change the speed, but you can't touch the sail.
-4. Read the label, and try again. After a miss, the clerk will give you a tip if you ask.
+2. Set the suitcase. The pencil line shows where it will go.
+3. Find a launch window. Slide the day under the chart to look ahead, until the pencil suitcase is on the green orbit. Then slide "Leaves day" until the world comes to it.
+4. Toss it (T). You can pause (P), skip (S), rewind or change the speed, but you can't touch the sail.
+5. Read the label, and try again. After a miss, the clerk will give you a tip if you ask.
 
 A toss earns a gold stamp if it's both close and gentle on any day up to and including its parcel's express day. The browser keeps each parcel's settings, its last eight tosses and its earliest delivery, and "Copy a link" hands your settings to a friend.
+
+### The leaving day
+
+- A toss leaves on any day from 0 to 800, from the station's place and velocity on that day. Its direction is measured from the station's straight ahead. The worlds and their shadows are where the calendar has them, and the Parasol stays put.
+- Nothing before the leaving day counts: no push, no closest approach and no delivery. Playback and the gauges begin on it.
+- The timer, "Opens after" and "Folds after", counts from the toss. A time past the parcel's last day never comes.
+- Every other day is a calendar day. Waiting doesn't move an express day or a last day, and a stamp keeps the earliest calendar day.
+- The clerk's tips try other leaving days too. The almanac's routes leave on day 0.
+- A link has the leaving day as a sixth number, from 1 to 800. A link with five numbers leaves on day 0, and so does anything that was saved without a leaving day.
+
+### Looking ahead
+
+- While the pencil line is showing, the day slider looks ahead, from the leaving day to the line's end. The calendar, the worlds, the shadows and the green ring go to that day, and a pencil suitcase shows where a toss would be, and whether it would be folded, in shadow or sailing.
+- Looking gives no distance, speed or verdict, and goes straight on past a delivery. It never changes a setting, label, stamp or logbook.
+- As the settings change, the look stays the same number of days after the toss. While the line is too short for that, its end is shown. That number survives a toss, and goes back to 0 with another parcel, a link or a reload.
+- A toss always plays from its leaving day. The slider then winds through that toss, until setting the suitcase brings the pencil line back. Play and Skip always go to the last toss.
 
 ## The rules, and what's proved
 
@@ -48,7 +65,7 @@ Tests also show that every gold stamp can be won, and that the clerk's tips deli
 ## What the brief left open
 
 - The solar system is flat, and only the sun has gravity. The planets go in circles at their real distances, but are drawn far larger than life, and their shadows are as large as they look. Nothing collides.
-- Every toss starts on day 0, under the same sky.
+- Every toss has the same calendar, so the sky on a given day is always the same.
 - The flight goes in steps of one day, and light, distance and speed are read once a day. Those are rules of the game, so that friends' links keep their flights. A sail can gain or lose up to half a day's push at a shadow's edge, and nothing counts that happens between two readings.
 - The tilt goes up to 80° either way. Facing the sun, the sail feels 6% of the sun's pull. Some of the push is always outward, so at a slight backward tilt the suitcase swings wide before it winds in.
 - A parcel is handed over when its first close and gentle pass stops drawing nearer, or is about to get too fast. A wait that has begun by the express day ends on that day at the latest, so it never costs a gold stamp. The voyage ends at the handover, and the sail may still be open.
