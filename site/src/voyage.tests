@@ -134,3 +134,32 @@ test "between two days the suitcase is between their positions" {
     < 1e-12
   expect voyage.position(F64(voyage.last_day())) == voyage.log[voyage.last_day()].position
 }
+
+// This changes if any bit of any day's position or velocity does.
+fn fingerprint(voyage: Voyage) -> u64 {
+  var print = u64(0)
+  for entry in voyage.log {
+    for part in [entry.position.x, entry.position.y, entry.velocity.x, entry.velocity.y] {
+      print = print *% 31 +% part.bits()
+    }
+  }
+
+  print
+}
+
+// The game gave these for the first plan and the express route, before a toss could wait.
+table old_fingerprints(parcel: Parcel) -> (u64, u64) {
+  :marmalade => (6245512628712958502, 563756545237558666)
+  :ice       => (12243979087804489233, 8187727487949797018)
+  :sun_hat   => (7909416180066599465, 4145435595989537897)
+  :glove     => (1529911657026013354, 13794004578314972205)
+  :comb      => (11513318192012148870, 2830876622693535757)
+  :cake      => (13645016552697221131, 3690731351895525496)
+}
+
+test "a toss that leaves on day 0 flies exactly as it always has" {
+  parcel = each(Parcel.all)
+  (first, express) = old_fingerprints(parcel)
+  expect fingerprint(Voyage(parcel, parcels.first_plan(parcel))) == first
+  expect fingerprint(Voyage(parcel, express_route(parcel))) == express
+}
