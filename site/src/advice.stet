@@ -84,8 +84,8 @@ pub fn Tip.words(self) -> Text {
     :set(:speed, speed) => "Try a throw of {speed} m/s."
     :set(:heading, heading) => "Try throwing at {heading}°."
     :set(:tilt, tilt) => "Try a tilt of {tilt}°."
-    :set(:opens, day) => "Try opening on day {day}."
-    :set(:folds, day) => "Try folding on day {day}."
+    :set(:opens, days) => "Try opening after {days.with_noun("day", "days")}."
+    :set(:folds, days) => "Try folding after {days.with_noun("day", "days")}."
     :delay(days) => "Try opening and folding {days.abs().with_noun("day", "days")} {if days < 0 { "earlier" } else { "later" }}."
     :start_over => "I can't see one change that helps much. Try starting from the almanac's route."
   }

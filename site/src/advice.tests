@@ -30,8 +30,8 @@ test "a tip's words say just what it sets" {
     (Tip.set(:speed, 650), "Try a throw of 650 m/s.", Plan { ..plan, speed: 650 }),
     (Tip.set(:heading, -45), "Try throwing at -45°.", Plan { ..plan, heading: -45 }),
     (Tip.set(:tilt, 38), "Try a tilt of 38°.", Plan { ..plan, tilt: 38 }),
-    (Tip.set(:opens, 50), "Try opening on day 50.", Plan { ..plan, opens: 50 }),
-    (Tip.set(:folds, 460), "Try folding on day 460.", Plan { ..plan, folds: 460 }),
+    (Tip.set(:opens, 50), "Try opening after 50 days.", Plan { ..plan, opens: 50 }),
+    (Tip.set(:folds, 460), "Try folding after 460 days.", Plan { ..plan, folds: 460 }),
     (
       Tip.delay(30),
       "Try opening and folding 30 days later.",

@@ -52,7 +52,7 @@ view Handbook() {
       <li><b>"Mind the dark. "</b>"A folded sail gets no push, and nor does one in a shadow."</li>
       <li>
         <b>"Get the timing right. "</b>
-        "The pencil line shows where you'll go, but not who'll be there. If you arrive ahead or behind, move both days together."
+        "The pencil line shows where you'll go, but not who'll be there. If you arrive ahead or behind, move both of the timer's ends together."
       </li>
       <li>
         <b>"Arrive gently. "</b>

@@ -16,7 +16,7 @@ pub fn place_of(tab: BrowserTab, selector: Str) -> Vector {
 
 pub fn is_at(point: Vector, x: F64, y: F64) -> Bool { (point - Vector { x, y }).length() < 0.5 }
 
-pub const fields = ["Strength", "Direction", "Tilt", "Opens day", "Folds day"]
+pub const fields = ["Strength", "Direction", "Tilt", "Opens after", "Folds after"]
 
 pub fn enter(tab: BrowserTab, field: Str, text: Str) {
   tab.type(field, text)

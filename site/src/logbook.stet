@@ -11,7 +11,7 @@ pub view Logbook() {
     column("outcome", "Postmark"),
     column("plan.speed", "Throw", numeric: true),
     column("plan.tilt", "Sail tilt", numeric: true),
-    column("plan.opens", "Days open", numeric: true),
+    column("plan.opens", "Open after", numeric: true),
     column("label.closest.km", "Closest", numeric: true),
     column("label.arrival.mps", "Speed", numeric: true),
     column("label.arrival_day", "Day", numeric: true),
@@ -39,7 +39,7 @@ pub view Logbook() {
           </span>
           "plan.speed" => "{toss.plan.speed} m/s at {toss.plan.heading}°"
           "plan.tilt" => "{toss.plan.tilt}°"
-          "plan.opens" => "{toss.plan.opens} to {toss.plan.folds}"
+          "plan.opens" => "{toss.plan.opens} to {toss.plan.folds} days"
           "label.closest.km" => "{wording.distance(toss.label.closest.km)}"
           "label.arrival.mps" => "{wording.speed(toss.label.arrival.mps)}"
           "label.arrival_day" => "{toss.label.arrival_day}"

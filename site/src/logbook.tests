@@ -14,8 +14,8 @@ test "each toss gets one row, however often it's replayed" {
   tab.click("Play")
   wait(1s)
   expect text_of(tab, "tbody td")
-    == "No. 2 | Delivered | 800 m/s at 60° | 35° | 65 to 650 | 10.4 million km | 1.96 km/s | 732 | Use again"
-      + " | No. 1 | Too far | 500 m/s at 30° | 35° | 20 to 520 | 23.1 million km | 1.35 km/s | 940 | Use again"
+    == "No. 2 | Delivered | 800 m/s at 60° | 35° | 65 to 650 days | 10.4 million km | 1.96 km/s | 732 | Use again"
+      + " | No. 1 | Too far | 500 m/s at 30° | 35° | 20 to 520 days | 23.1 million km | 1.35 km/s | 940 | Use again"
 }
 
 test "the earliest delivery outlasts later misses, and can be used again" {

@@ -81,11 +81,11 @@ view Timer() {
   }
 
   <div class="ends">
-    <NumberField setting={:opens} label="Opens day"/>
-    <NumberField setting={:folds} label="Folds day"/>
+    <NumberField setting={:opens} label="Opens after"/>
+    <NumberField setting={:folds} label="Folds after"/>
   </div>
   <range_slider.Slider
-    aria-label="Days that the sail is open"
+    aria-label="Days after the toss that the sail is open"
     low_label="Opening slider"
     high_label="Folding slider"
     max={courier.chart.last_day}

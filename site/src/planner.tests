@@ -14,7 +14,7 @@ test "sliders and number fields follow each other" {
   expect settings(tab) == "1200 -45 -20 60 700" and tab.is_visible("640 days")
 
   enter(tab, "Tilt", "12")
-  enter(tab, "Folds day", "900")
+  enter(tab, "Folds after", "900")
   expect tab.value("Tilt slider") == "12" and tab.value("Folding slider") == "900"
 }
 
@@ -23,13 +23,13 @@ test "a number that's too large stops at the limit, and a blank changes nothing"
   enter(tab, "Tilt", "200")
   enter(tab, "Tilt", "300")
   enter(tab, "Strength", "")
-  enter(tab, "Folds day", "99999")
+  enter(tab, "Folds after", "99999")
   expect settings(tab) == "500 30 80 20 1460" and tab.is_disabled("Both later")
 }
 
 test "the sail can't be set to fold before it opens" {
   tab = open_tab("/")
-  enter(tab, "Opens day", "800")
+  enter(tab, "Opens after", "800")
   expect settings(tab) == "500 30 35 800 800" and tab.count(css(".pin")) == 0
 }
 
@@ -44,12 +44,12 @@ test "both days move together" {
 // A separate integration has the suitcase 1.3613 AU out on day 300, at 234.32 degrees.
 test "the pencil line shows where the sail would fold, and warns of a mishap" {
   tab = open_tab("/")
-  enter(tab, "Folds day", "300")
+  enter(tab, "Folds after", "300")
   expect is_at(place_of(tab, ".pin.folds"), -150.6, 209.8)
   expect tab.texts(css(".pin")) == ["opens", "folds"]
 
   enter(tab, "Strength", "2000")
-  enter(tab, "Folds day", "1460")
+  enter(tab, "Folds after", "1460")
   expect tab.texts(css(".pin")) == ["opens", "lost"]
   enter(tab, "Tilt", "-35")
   expect tab.texts(css(".pin")) == ["opens", "scorched"]
@@ -57,7 +57,7 @@ test "the pencil line shows where the sail would fold, and warns of a mishap" {
 
 test "moving one thumb leaves the other day alone, even between the slider's steps" {
   tab = open_tab("/")
-  enter(tab, "Opens day", "23")
+  enter(tab, "Opens after", "23")
   tab.type("Folding slider", "700")
   expect settings(tab) == "500 30 35 23 700"
 }

@@ -79,5 +79,5 @@ test "a link leaves the stamp and the logbook that have been earned" {
   expect suitcase(later) == "Mercury: 500 150 -35 20 500"
   expect text_of(later, ".stamp.express small") == "★ Day 542"
   expect text_of(later, "tbody td")
-    == "No. 1 | Express | 2200 m/s at 150° | -40° | 50 to 530 | 2.2 million km | 1.12 km/s | 542 | Use again"
+    == "No. 1 | Express | 2200 m/s at 150° | -40° | 50 to 530 days | 2.2 million km | 1.12 km/s | 542 | Use again"
 }

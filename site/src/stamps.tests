@@ -47,7 +47,7 @@ test "a toss that was saved under the old rule stays as it was, and earns gold i
     `{"by_parcel":[["marmalade",{"recent":[` + late_toss + `],"best":` + late_toss + `}]]}`,
   )
   tab.reload()
-  old_row = "No. 1 | Delivered | 2350 m/s at 105° | 29° | 17 to 1110 | 9.9 million km | 0.79 km/s | 675 | Use again"
+  old_row = "No. 1 | Delivered | 2350 m/s at 105° | 29° | 17 to 1110 days | 9.9 million km | 0.79 km/s | 675 | Use again"
   expect text_of(tab, ".stamp.delivered small") == "✓ Day 675"
     and text_of(tab, "tbody td") == old_row
 
@@ -57,7 +57,7 @@ test "a toss that was saved under the old rule stays as it was, and earns gold i
     if is_reloaded { tab.reload() }
     expect text_of(tab, ".stamp.express small") == "★ Day 650"
     expect text_of(tab, "tbody td")
-      == "No. 2 | Express | 2350 m/s at 105° | 29° | 17 to 1110 | 10.0 million km | 0.69 km/s | 650 | Use again | {old_row}"
+      == "No. 2 | Express | 2350 m/s at 105° | 29° | 17 to 1110 days | 10.0 million km | 0.69 km/s | 650 | Use again | {old_row}"
   }
 }
 
