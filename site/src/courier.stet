@@ -35,10 +35,10 @@ pub live is_in_flight = @desk.is_in_flight()
 pub live landed = if @is_in_flight { none } else { @voyage }
 pub live is_playing = @mode == :playing
 
-// The voyage that the chart is showing, and how far into it that is.
+// The voyage that the chart is showing, and the day of the calendar that it has reached.
 pub live watched = if @mode == :planning { none } else { @voyage }
-pub live time = if @mode == :planning { 0.0 } else { @desk.playback?.time() else 0.0 }
-pub live day = if @mode == :planning { 0 } else { @desk.playback?.day() else 0 }
+pub live time = if @mode == :planning { F64(@plan.leaves) } else { @desk.playback?.time() else 0.0 }
+pub live day = if @mode == :planning { @plan.leaves } else { @desk.playback?.day() else 0 }
 
 pub fn pick_up(chosen: Parcel) { make(:pick_up(chosen)) }
 pub fn adopt(chosen: Plan) { make(:adopt(chosen)) }

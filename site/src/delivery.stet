@@ -29,7 +29,12 @@ pub data Label {
 pub Label is Json
 pub Label is Fields
 
-// `readings` has one for each day from the toss.
+pub fn Label.delayed(self, days: Size) -> Label {
+  Label { ..self, arrival_day: @arrival_day + days, closest_day: @closest_day + days }
+}
+
+// `readings` has one for each day from the toss, and `express_day` and the label's days are counted
+// from there too.
 pub fn judge(readings: [Reading], terms: Terms, express_day: Int) -> Label {
   proved require readings.size > 0
 

@@ -7,7 +7,7 @@ import ./plan { Plan }
 import ./playback { Playback, Speed }
 import ./voyage { Voyage }
 
-// While the player is planning, the chart shows day 0 and the pencil line.
+// While the player is planning, the chart shows the leaving day and the pencil line.
 pub type Mode = planning | playing | paused
 
 pub type Move =
@@ -66,7 +66,7 @@ pub fn Desk.make(edit self, move: Move, history: History) -> Frozen<Voyage>? {
   // A flight only ends at its last day, or when another parcel is picked up.
   claim if result is not none { @parcel != old @parcel or @playback?.is_at_end() == true }
   claim if was_in_flight and move is :seek(day) and old @voyage is some(voyage) {
-    (result is not none) == (max(day, 0) >= voyage.last_day())
+    (result is not none) == (max(day, voyage.plan.leaves) >= voyage.last_day())
   }
 
   // Only a toss or another parcel changes the voyage, so a replay has the same label.

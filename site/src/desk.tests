@@ -12,7 +12,7 @@ test "any moves give back each toss once, when its time is up or it's put down" 
     if in_air is some(voyage) {
       match move {
         :play_or_pause => is_paused = not is_paused
-        :seek(day) => (thousandths, is_paused) = (day.clamp(0, 5000) * 1000, true)
+        :seek(day) => (thousandths, is_paused) = (day.clamp(plan.leaves, 5000) * 1000, true)
         :frame(ms, speed) => if not is_paused { thousandths += Int(ms) * speed.days_a_second }
         else => {}
       }
@@ -20,7 +20,8 @@ test "any moves give back each toss once, when its time is up or it's put down" 
       is_put_down = move is :pick_up(chosen) and chosen != voyage.parcel
       if is_put_down or thousandths >= voyage.last_day() * 1000 { expected = in_air.take() }
     } else if move is :toss {
-      (in_air, thousandths, is_paused) = (Frozen.of(Voyage(desk.parcel, plan)), 0, false)
+      (in_air, thousandths, is_paused) =
+        (Frozen.of(Voyage(desk.parcel, plan)), plan.leaves * 1000, false)
     }
 
     expect desk.make(move, history) == expected

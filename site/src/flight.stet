@@ -27,13 +27,16 @@ pub fn Chart.mishap_at(self, position: Vector) -> Mishap? {
   none
 }
 
-// Returns an entry for each day from 0, until the chart's last day or a mishap.
+// Returns an entry for each day from the leaving day, until the chart's last day or a mishap. So an
+// entry's index is the days that have `elapsed` since the toss, which is what the timer counts.
 pub fn fly(plan: Plan, chart: Chart) -> List<Entry> {
-  claim every day, entry in result { obeys_sunlight(entry, day, plan, chart.sky) }
-  claim is_flight(result, plan, chart) and is_finished(result, chart)
+  require plan.leaves <= chart.last_day
+
+  claim every elapsed, entry in result { obeys_sunlight(entry, elapsed, plan, chart.sky) }
+  claim is_flight(result, plan, chart) and is_finished(result, plan, chart)
 
   var log: List<Entry> = [entry_for(plan, chart.sky, 0, thrown(plan))]
-  while log.size <= chart.last_day {
+  while plan.leaves + log.size <= chart.last_day {
     latest = log[log.size - 1]
     if chart.mishap_at(latest.position) is not none { break }
     log.push(next_entry(plan, chart.sky, log.size, latest))
@@ -44,8 +47,10 @@ pub fn fly(plan: Plan, chart: Chart) -> List<Entry> {
 
 // An open sail in the light is pushed away from the sun and to the side that it's tilted, and any
 // other isn't pushed at all.
-pub spec fn obeys_sunlight(entry: Entry, day: Int, plan: Plan, sky: Sky) -> Bool {
-  if day < plan.opens or day >= plan.folds or sky.is_dark(entry.position, day) {
+pub spec fn obeys_sunlight(entry: Entry, elapsed: Int, plan: Plan, sky: Sky) -> Bool {
+  if elapsed < plan.opens
+      or elapsed >= plan.folds
+      or sky.is_dark(entry.position, plan.leaves + elapsed) {
     return entry.push == Vector {}
   }
 
@@ -55,25 +60,26 @@ pub spec fn obeys_sunlight(entry: Entry, day: Int, plan: Plan, sky: Sky) -> Bool
 
 // The log starts from the plan's throw, skips no day, and doesn't go on after a mishap.
 pub spec fn is_flight(log: [Entry], plan: Plan, chart: Chart) -> Bool {
-  1 <= log.size <= chart.last_day + 1
+  1 <= log.size <= chart.last_day - plan.leaves + 1
     and identical(log[0].position, thrown(plan).position)
     and identical(log[0].velocity, thrown(plan).velocity)
-    and (every day, entry in log { is_set_as_planned(entry, day, plan, chart.sky) })
+    and (every elapsed, entry in log { is_set_as_planned(entry, elapsed, plan, chart.sky) })
     and (every day in 1..log.size { follows(log[day - 1], log[day]) })
     and (every day in 0..log.size - 1 { chart.mishap_at(log[day].position) is none })
 }
 
 // Nothing but the calendar's end or a mishap stops a flight.
-pub spec fn is_finished(log: [Entry], chart: Chart) -> Bool {
-  log.size == chart.last_day + 1
+pub spec fn is_finished(log: [Entry], plan: Plan, chart: Chart) -> Bool {
+  plan.leaves + log.size == chart.last_day + 1
     or (log.last() is some(last) and chart.mishap_at(last.position) is not none)
 }
 
 // The tilt is locked at the plan's, and the light that's logged is the one that gave the push.
-spec fn is_set_as_planned(entry: Entry, day: Int, plan: Plan, sky: Sky) -> Bool {
-  is_folded = day < plan.opens or day >= plan.folds
+spec fn is_set_as_planned(entry: Entry, elapsed: Int, plan: Plan, sky: Sky) -> Bool {
+  is_folded = elapsed < plan.opens or elapsed >= plan.folds
   (entry.light == :folded) == is_folded
-    and (entry.light == :shadowed) == (not is_folded and sky.is_dark(entry.position, day))
+    and (entry.light == :shadowed)
+      == (not is_folded and sky.is_dark(entry.position, plan.leaves + elapsed))
     and identical(entry.push, sail.push(entry.position, plan.tilt, entry.light))
 }
 
@@ -84,27 +90,28 @@ spec fn follows(before: Entry, after: Entry) -> Bool {
     and identical(after.velocity, coasted.velocity + after.push * 0.5)
 }
 
-// On day 0 the station is on the x axis, so straight ahead is 90 degrees.
+// The station goes in a circle, so straight ahead is 90 degrees on from where it is.
 fn thrown(plan: Plan) -> Motion {
-  station = World.station.motion(0)
-  throw = polar(F64(plan.speed) / mps_per_au_day, F64(90 - plan.heading))
+  station = World.station.motion(plan.leaves)
+  direction = station.position.degrees() + F64(90 - plan.heading)
+  throw = polar(F64(plan.speed) / mps_per_au_day, direction)
   Motion { ..station, velocity: station.velocity + throw }
 }
 
-fn entry_for(plan: Plan, sky: Sky, day: Int, motion: Motion) -> Entry {
+fn entry_for(plan: Plan, sky: Sky, elapsed: Int, motion: Motion) -> Entry {
   Motion { position, velocity } = motion
-  light = light_on(plan, sky, day, position)
+  light = light_on(plan, sky, elapsed, position)
   Entry { position, velocity, light, push: sail.push(position, plan.tilt, light) }
 }
 
-fn light_on(plan: Plan, sky: Sky, day: Int, position: Vector) -> Light {
-  if not (plan.opens <= day < plan.folds) { return :folded }
-  if sky.is_dark(position, day) { :shadowed } else { :sunlit }
+fn light_on(plan: Plan, sky: Sky, elapsed: Int, position: Vector) -> Light {
+  if not (plan.opens <= elapsed < plan.folds) { return :folded }
+  if sky.is_dark(position, plan.leaves + elapsed) { :shadowed } else { :sunlit }
 }
 
 // Half of each day's push comes before its entry, and half after.
-fn next_entry(plan: Plan, sky: Sky, day: Int, latest: Entry) -> Entry {
-  entry = entry_for(plan, sky, day, coast(latest.position, latest.velocity + latest.push * 0.5))
+fn next_entry(plan: Plan, sky: Sky, elapsed: Int, latest: Entry) -> Entry {
+  entry = entry_for(plan, sky, elapsed, coast(latest.position, latest.velocity + latest.push * 0.5))
   Entry { ..entry, velocity: entry.velocity + entry.push * 0.5 }
 }
 

@@ -14,31 +14,36 @@ pub view Gauges() {
     courier.voyage.map(it => it.readings.map(reading => reading.km)) else []
   live speeds: List<Size> =
     courier.voyage.map(it => it.readings.map(reading => reading.mps)) else []
-  live now = courier.watched.map(it => it.readings[courier.day])
+  live now = courier.watched.map(it => it.reading_on(courier.day))
 
-  if courier.voyage is not none {
+  if courier.voyage is some(voyage) {
     <section class="panel gauges" aria-label="Gauges">
       <Gauge
         title="Distance"
         figure={@now.map(it => wording.distance(it.km))}
         values={@distances}
         limit={@terms.km}
+        leaves={voyage.plan.leaves}
       />
       <Gauge
         title="Relative speed"
         figure={@now.map(it => wording.speed(it.mps))}
         values={@speeds}
         limit={@terms.mps}
+        leaves={voyage.plan.leaves}
       />
       <p class="hint">"Both must be in the green on the same day."</p>
     </section>
   }
 }
 
-// `values` has one for each day. During a flight, those still to come are hidden.
-view Gauge(title: Str, figure: Text?, values: [Size], limit: Size) {
-  live line = trace_points(values, limit, courier.chart.last_day)
-  live today = across(courier.day, courier.chart.last_day)
+// `values` has one for each day from `leaves`, which is at the left edge. During a flight, those
+// still to come are hidden.
+view Gauge(title: Str, figure: Text?, values: [Size], limit: Size, leaves: Int) {
+  live span = courier.chart.last_day - leaves
+  live elapsed = courier.day - leaves
+  live line = trace_points(values, limit, @span)
+  live today = across(@elapsed, @span)
   live top_of_goal = down(limit, limit)
 
   <div class="gauge">
@@ -48,23 +53,23 @@ view Gauge(title: Str, figure: Text?, values: [Size], limit: Size) {
       <svg class="so-far" width={if courier.is_in_flight { @today } else { width }} height={height}>
         <polyline points={@line}/>
       </svg>
-      if figure is not none and values.get(courier.day) is some(value) {
+      if figure is not none and values.get(@elapsed) is some(value) {
         <circle cx={@today} cy={down(value, limit)} r="3"/>
       }
     </svg>
   </div>
 }
 
-fn trace_points(values: [Size], limit: Size, last_day: Int) -> Text {
+fn trace_points(values: [Size], limit: Size, span: Int) -> Text {
   List
-    .filled_by(values.size, day => coordinates(Vector {
-      x: across(day, last_day),
-      y: down(values[day], limit),
+    .filled_by(values.size, elapsed => coordinates(Vector {
+      x: across(elapsed, span),
+      y: down(values[elapsed], limit),
     }))
     .join(" ")
 }
 
-fn across(day: Int, last_day: Int) -> F64 { width * F64(day) / F64(last_day) }
+fn across(elapsed: Int, span: Int) -> F64 { width * F64(elapsed) / F64(span) }
 
 // The scale is squeezed toward the top, so that the limit is a quarter of the way up and any value
 // fits.

@@ -24,3 +24,16 @@ test "the gauges show the day's figures, and no more of the voyage than has been
   tab.type("Day of the voyage", "365")
   expect tab.attribute(css(".gauge:first-child .so-far"), "width") == "70"
 }
+
+// The 1,420 days from day 40 to day 1460 fill 280 units, so day 395 is a quarter of the way along.
+test "the gauges begin on the leaving day" {
+  tab = open_tab("/?toss=marmalade_500_30_35_20_600_40")
+  tab.click("Toss the suitcase")
+  expect tab.attribute(css(".gauge:first-child .so-far"), "width") == "0"
+  tab.type("Day of the voyage", "395")
+  expect tab.attribute(css(".gauge:first-child .so-far"), "width") == "70"
+
+  marker = css(".gauge:first-child circle")
+  at = read_point("{tab.attribute(marker, "cx") else ""},{tab.attribute(marker, "cy") else ""}")
+  expect is_at(point_on_day(tab, 1, 355), at.x, at.y) and at.x == 70.0
+}

@@ -1,10 +1,12 @@
-// A parcel and a plan as a short code for a link, such as "ice_800_150_-40_0_230".
+// A parcel and a plan as a short code for a link, such as "ice_800_150_-40_0_230". The leaving day
+// follows as a sixth number, unless it's 0.
 import ./parcels { Parcel }
-import ./plan { Heading, Plan, ThrowSpeed }
+import ./plan { Heading, LeavingDay, Plan, ThrowSpeed }
 import ./sail { Tilt }
 
 pub fn encode(parcel: Parcel, plan: Plan) -> Text {
-  "{parcel.name}_{plan.speed}_{plan.heading}_{plan.tilt}_{plan.opens}_{plan.folds}"
+  route = "{parcel.name}_{plan.speed}_{plan.heading}_{plan.tilt}_{plan.opens}_{plan.folds}"
+  if plan.leaves == 0 { route } else { "{route}_{plan.leaves}" }
 }
 
 // This is none unless the controls could have been set that way.
@@ -14,8 +16,19 @@ pub fn decode(code: Str) -> (Parcel, Plan)? {
   // A damaged code is never taken for some nearby settings.
   claim if result is some((parcel, plan)) { encode(parcel, plan) == code }
 
+  (parcel, plan) = try (read_with_leaving_day(code) else read_route(code, 0))
+  if encode(parcel, plan) == code { (parcel, plan) } else { none }
+}
+
+fn read_with_leaving_day(code: Str) -> (Parcel, Plan)? {
+  (route, leaves) = try last_number(code)
+  read_route(route, try LeavingDay.of(leaves))
+}
+
+// Reads a parcel's name and five numbers.
+fn read_route(route: Str, leaves: LeavingDay) -> (Parcel, Plan)? {
   // A parcel's name may have underscores of its own, so the settings are counted from the end.
-  (before_folds, folds) = try last_number(code)
+  (before_folds, folds) = try last_number(route)
   (before_opens, opens) = try last_number(before_folds)
   (before_tilt, tilt) = try last_number(before_opens)
   (before_heading, heading) = try last_number(before_tilt)
@@ -28,9 +41,10 @@ pub fn decode(code: Str) -> (Parcel, Plan)? {
     tilt: try Tilt.of(tilt),
     opens,
     folds,
+    leaves,
   }
 
-  if encode(parcel, plan) == code { (parcel, plan) } else { none }
+  (parcel, plan)
 }
 
 // Takes "ice_800" apart into "ice" and 800.
@@ -87,6 +101,12 @@ test "a code that's damaged or out of range is refused" {
       "tea_0_0_0_0_0",
       "ice_0_0_0_0",
       "ice_0_0_0_0_0_0",
+      "ice_0_0_0_0_0_801",
+      "ice_0_0_0_0_0_-1",
+      "ice_0_0_0_0_0_040",
+      "ice_0_0_0_0_0_",
+      "ice_0_0_0_0_0_1_1",
+      "ice_0_0_0_0_1096_1",
       "ice_0_0_81_0_0",
       "ice_0_0_0_9_8",
       "ice_0_0_0_0_1096",

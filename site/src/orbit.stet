@@ -5,7 +5,7 @@ import ./vector { Vector, polar }
 pub data Motion { position: Vector, velocity: Vector }
 
 // Angles are in degrees. `size` is half the long axis, in AU, `perihelion` is the direction of the
-// point nearest the sun, and `phase` is the mean anomaly on the day of the toss.
+// point nearest the sun, and `phase` is the mean anomaly on day 0.
 pub data Orbit { size: F64, eccentricity: F64 = 0.0, perihelion: F64 = 0.0, phase: F64 }
 
 pub fn Orbit.half_width(self) -> F64 { @size * (1.0 - @eccentricity * @eccentricity).sqrt() }

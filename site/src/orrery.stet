@@ -22,7 +22,7 @@ fn scatter_stars(count: Size) -> List<Star> {
   })
 }
 
-// `time` is in days from the toss.
+// `time` is a day of the calendar.
 pub view Orrery(parcel: Parcel, time: F64) {
   live chart = parcels.chart(parcel)
   live scale = Scale(@chart)

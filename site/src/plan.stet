@@ -6,6 +6,7 @@ import ./sail { Tilt, max_tilt }
 
 pub const max_throw = 3000
 pub const max_day = 4380
+pub const max_wait = 800
 
 // In meters a second, relative to the station.
 pub type ThrowSpeed = Int where 0 <= it <= max_throw
@@ -13,11 +14,18 @@ pub type ThrowSpeed = Int where 0 <= it <= max_throw
 // In degrees from straight ahead along the station's orbit. 90 is away from the sun.
 pub type Heading = Int where -180 <= it <= 180
 
-// Counted from the toss, which is on day 0.
 pub type Day = Int where 0 <= it <= max_day
+pub type LeavingDay = Int where 0 <= it <= max_wait
 
-pub data Plan { speed: ThrowSpeed, heading: Heading, tilt: Tilt, opens: Day, folds: Day }
-  where opens <= folds
+// `leaves` is a day of the calendar, and the timer's `opens` and `folds` are counted from it.
+pub data Plan {
+  speed: ThrowSpeed,
+  heading: Heading,
+  tilt: Tilt,
+  opens: Day,
+  folds: Day,
+  leaves: LeavingDay = 0,
+} where opens <= folds
 
 pub Plan is Json
 pub Plan is Fields

@@ -15,21 +15,29 @@ const ticks_a_day = 1000
 // This changes at every frame, so it leaves out the voyage's long log.
 pub type Playback {
   label: Label,
+  first_day: Size,
   last_day: Size,
-  ticks: Int = 0,
+  ticks: Int,
   // This is filled in when the clock first reaches the end, and stays through any replay.
   pub readonly recorded: Label? = none,
 }
   // However the voyage was played, paused or wound about, what's recorded is its own label.
   claim if @recorded is some(recorded) { recorded == @label }
-  claim 0 <= @ticks <= @last_day * ticks_a_day
+  // The clock can't be wound back before the leaving day, or on past the end.
+  claim @first_day * ticks_a_day <= @ticks <= @last_day * ticks_a_day
 
 pub fn Playback.new(voyage: Voyage) -> Playback {
-  Playback { label: voyage.label, last_day: voyage.last_day() }
+  first_day = voyage.plan.leaves
+  Playback {
+    label: voyage.label,
+    first_day,
+    last_day: voyage.last_day(),
+    ticks: first_day * ticks_a_day,
+  }
 }
 
 pub spec fn Playback.is_of(self, voyage: Voyage) -> Bool {
-  @label == voyage.label and @last_day == voyage.last_day()
+  @label == voyage.label and @first_day == voyage.plan.leaves and @last_day == voyage.last_day()
 }
 
 pub fn Playback.day(self) -> Size { @ticks / ticks_a_day }
@@ -37,7 +45,7 @@ pub fn Playback.time(self) -> F64 { F64(@ticks) / F64(ticks_a_day) }
 pub fn Playback.is_at_end(self) -> Bool { @day() == @last_day }
 
 pub fn Playback.advance(edit self, milliseconds: u16, speed: Speed) {
-  claim @label == old @label and @last_day == old @last_day
+  claim @label == old @label and @first_day == old @first_day and @last_day == old @last_day
   claim if @is_at_end() { @recorded == @label } else { @recorded == old @recorded }
   claim milliseconds == 0 or @is_at_end() or @ticks > old @ticks
 
@@ -45,14 +53,18 @@ pub fn Playback.advance(edit self, milliseconds: u16, speed: Speed) {
 }
 
 pub fn Playback.seek(edit self, day: Int) {
-  claim @label == old @label and @last_day == old @last_day
-  claim if max(day, 0) >= @last_day { @recorded == @label } else { @recorded == old @recorded }
+  claim @label == old @label and @first_day == old @first_day and @last_day == old @last_day
+  claim if max(day, @first_day) >= @last_day {
+    @recorded == @label
+  } else {
+    @recorded == old @recorded
+  }
 
-  @move_to(day.clamp(0, @last_day) * ticks_a_day)
+  @move_to(day.clamp(@first_day, @last_day) * ticks_a_day)
 }
 
 fn Playback.move_to(edit self, ticks: Int) {
-  @ticks = ticks.clamp(0, @last_day * ticks_a_day)
+  @ticks = min(ticks, @last_day * ticks_a_day)
   if @is_at_end() { @recorded = @label }
 }
 

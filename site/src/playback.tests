@@ -28,3 +28,11 @@ test "the label outlasts a rewind" {
   playback.seek(-5)
   expect playback.day() == 0 and playback.recorded?.arrival_day == 250
 }
+
+test "the clock starts on the leaving day, and can't be wound back before it" (day: Int) {
+  plan = Plan { speed: 500, heading: 30, tilt: 35, opens: 20, folds: 600, leaves: 40 }
+  var playback = Playback(Voyage(:marmalade, plan))
+  expect playback.time() == 40.0
+  playback.seek(day)
+  expect playback.day() == day.clamp(40, 769)
+}

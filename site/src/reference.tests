@@ -77,12 +77,12 @@ fn Body.stepped(self, seconds: F64, tilt: F64?) -> Body {
   self + (first + second * 2.0 + third * 2.0 + fourth) * (seconds / 6.0)
 }
 
-// The suitcase on each day. As in the game, a day's light holds from twelve hours before it until
-// twelve hours after. The caller says which days are lit, since a hair's difference at a shadow's
-// edge would otherwise add or drop a whole day's push.
+// The suitcase on each day from its leaving day. As in the game, a day's light holds from twelve
+// hours before it until twelve hours after. The caller says which days are lit, since a hair's
+// difference at a shadow's edge would otherwise add or drop a whole day's push.
 pub fn flight_of(plan: Plan, is_lit: [Bool]) -> List<Body> {
   heading = F64(plan.heading).to_radians()
-  var body = start_of(:station)
+  var body = orbit_of(:station, plan.leaves + 1)[plan.leaves]
   body.outward += F64(plan.speed) * heading.sin()
   body.forward += F64(plan.speed) * heading.cos()
   path_from(body, plan.tilt, is_lit)

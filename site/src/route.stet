@@ -56,7 +56,8 @@ pub view Trail(voyage: Frozen<Voyage>, day: Size, time: F64) {
   // The legs are short, so that each frame only has to redraw the last few days.
   live legs = legs_of(voyage.log, 60)
   live lines = @legs.map(leg => @scale.points(leg.positions(voyage.log)))
-  live finished = @legs.count(leg => leg.to <= day)
+  live elapsed = day - voyage.plan.leaves
+  live finished = @legs.count(leg => leg.to <= @elapsed)
   live position = voyage.position(time)
 
   <g class="trail">
@@ -66,12 +67,12 @@ pub view Trail(voyage: Frozen<Voyage>, day: Size, time: F64) {
     if @legs.get(@finished) is some(leg) {
       <polyline
         class={leg.light.name}
-        points={@scale.points(Leg { ..leg, to: day }.positions(voyage.log) + [@position])}
+        points={@scale.points(Leg { ..leg, to: @elapsed }.positions(voyage.log) + [@position])}
       />
     }
   </g>
   <g class="traveler" transform="{@scale.placement(@position)} scale(1.35)">
-    <Craft tilt={voyage.plan.tilt} light={voyage.log[day].light}/>
+    <Craft tilt={voyage.plan.tilt} light={voyage.entry_on(day).light}/>
   </g>
 }
 
@@ -90,7 +91,7 @@ pub view Doorstep(parcel: Parcel, time: F64) {
 pub view NearMiss(voyage: Frozen<Voyage>) {
   live scale = Scale(parcels.chart(voyage.parcel))
   live day = voyage.label.closest_day
-  live here = voyage.log[@day].position
+  live here = voyage.entry_on(@day).position
   live there = voyage.parcel.world.motion(@day).position
 
   <g class="near-miss">
@@ -106,7 +107,10 @@ pub view NearMiss(voyage: Frozen<Voyage>) {
 pub view Fireworks(voyage: Frozen<Voyage>) {
   live scale = Scale(parcels.chart(voyage.parcel))
 
-  <g class="fireworks" transform={moved_to(@scale.point(voyage.log[voyage.last_day()].position))}>
+  <g
+    class="fireworks"
+    transform={moved_to(@scale.point(voyage.entry_on(voyage.last_day()).position))}
+  >
     <circle r="130"/>
     <g>
       for degrees in 180..=360 by 15 {

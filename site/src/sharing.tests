@@ -34,7 +34,7 @@ test "a damaged link says so, and leaves the usual settings" {
     "sun_500_150_-35_20_500",
     "hat_500_150_-35_20_500",
     "sun_hat_500_150_-35_20",
-    "sun_hat_500_150_-35_20_500_7",
+    "sun_hat_500_150_-35_20_500_7_7",
   )
   tab = open_tab("/?toss={code}")
   expect tab.is_visible(warning)

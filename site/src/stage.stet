@@ -52,14 +52,12 @@ view Calendar() {
     }
   </p>
   if courier.watched is some(voyage) {
-    light = voyage.log[courier.day].light
+    light = voyage.entry_on(courier.day).light
     <p class="light-now {light.name}">{describe(light)}</p>
   }
 }
 
 view Transport() {
-  live last_day = courier.voyage?.last_day() else 0
-
   <div class="transport">
     <button
       class="icon"
@@ -72,7 +70,7 @@ view Transport() {
     <button
       class="icon"
       aria-label="Skip to the end"
-      disabled={courier.day == @last_day}
+      disabled={courier.voyage is none or courier.day == courier.watched?.last_day()}
       on.click={courier.skip_to_end()}
     >
       <Icon name={icons.skip_forward}/>
@@ -80,7 +78,7 @@ view Transport() {
     <input
       type="range"
       aria-label="Day of the voyage"
-      min="0"
+      min={courier.voyage?.plan.leaves else 0}
       max={courier.chart.last_day}
       disabled={courier.voyage is none}
       value={courier.day}

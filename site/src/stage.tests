@@ -100,3 +100,23 @@ test "the pencil line and the trail both color the one crossing of the Earth's s
   toss_and_skip(tab)
   expect penciled is not none and tab.attribute(css(".trail .shadowed"), "points") == penciled
 }
+
+test "a toss and its replay start on the leaving day, and the timer counts from there" {
+  tab = open_tab("/?toss=marmalade_500_30_35_20_600_40")
+  tab.click("Toss the suitcase")
+  expect day(tab) == 40 and place_of(tab, ".traveler") == place_of(tab, ".world.station")
+  for (when, words) in [
+    (59, "Folded, no push"), (60, "Sailing"), (639, "Sailing"), (640, "Folded, no push"),
+  ] {
+    tab.type("Day of the voyage", "{when}")
+    expect day(tab) == when and text_of(tab, ".light-now") == words
+    head = tab.attribute(css(".trail polyline:last-child"), "points") else ""
+    expect read_point(head.cut_last(' ').1 else "") == place_of(tab, ".traveler")
+  }
+
+  expect tab.attribute("Day of the voyage", "min") == "40"
+  tab.click("Skip to the end")
+  expect place_of(tab, ".fireworks") == place_of(tab, ".traveler")
+  tab.click("Play")
+  expect day(tab) == 40
+}

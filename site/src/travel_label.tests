@@ -132,3 +132,40 @@ test "the express day is the last on which being close and gentle earns gold" {
   toss_and_skip(tab)
   expect text_of(tab, ".entry, .postmark") == expected
 }
+
+test "a route that misses on day 0 is delivered after a wait, at every speed and after a skip" {
+  tab = open_tab("/?toss=marmalade_500_30_35_20_600")
+  toss_and_skip(tab)
+  expect text_of(tab, ".entry, .postmark")
+    == "25.9 million km, day 1195 | 2.21 km/s | Not delivered | Too far"
+
+  tab.visit("/?toss=marmalade_500_30_35_20_600_40")
+  tab.set_frame_rate(4)
+  tab.click("Toss the suitcase")
+  tab.click(each("1 mo", "4 mo", "1 yr", "3 yr", "Skip to the end"))
+  wait(30s)
+  expect text_of(tab, ".entry, .postmark")
+    == "9.3 million km, day 769 | 2.26 km/s | Day 769 | Delivered"
+  expect text_of(tab, ".calendar b, .gauge b") == "Day 769 | 9.3 million km | 2.26 km/s"
+}
+
+test "waiting uses up the calendar, so a short flight can be too late for gold" {
+  tab = open_tab("/?toss=ice_500_150_-35_20_1095_550")
+  expect tab.texts(css(".pin")).has("opens") and not tab.texts(css(".pin")).has("folds")
+  toss_and_skip(tab)
+  expect text_of(tab, ".entry").starts_with("8.6 million km, day 811 |")
+  expect text_of(tab, ".postmark") == "Delivered"
+    and text_of(tab, ".stamp.delivered small") == "✓ Day 811"
+}
+
+// Venus passes within 42 million km of the station on day 761. On day 800, the station is at
+// 800 * 360 / 365.26 = 68.5 degrees, and Venus is at 250 + 800 * 360 / 224.55 = 92.6.
+test "a pass before the leaving day doesn't count" {
+  tab = open_tab("/?toss=ice_0_0_0_0_0_800")
+  toss_and_skip(tab)
+  expect text_of(tab, ".entry, .postmark")
+    == "67.4 million km, day 800 | 14.48 km/s | Not delivered | Too far"
+  expect text_of(tab, ".remark")
+    == "At the closest approach, Venus was 24° ahead and 41 million km nearer to the sun."
+  expect is_at(place_of(tab, ".pin.closest"), 104.4, -264.8)
+}

@@ -4,12 +4,13 @@ import json { Json }
 import ./delivery { Label, Reading }
 import ./flight { Entry, Mishap }
 import ./parcels { Parcel }
-import ./plan { Plan }
+import ./plan { LeavingDay, Plan }
 import ./units { km_per_au, mps_per_au_day }
 import ./vector { Vector }
 import ./worlds { World }
 
-// `log` and `readings` have an item for each day, and stop at a delivery.
+// `log` and `readings` have an item for each day from the leaving day, and stop at a delivery. The
+// label's days are the calendar's.
 pub type Voyage {
   pub readonly parcel: Parcel,
   pub readonly plan: Plan,
@@ -17,7 +18,9 @@ pub type Voyage {
   pub readonly readings: List<Reading>,
   pub readonly label: Label,
 }
-  claim @log.size == @readings.size and @label.closest_day <= @label.arrival_day < @log.size
+  claim @log.size == @readings.size
+  // There's no closest approach and no delivery before the leaving day.
+  claim @plan.leaves <= @label.closest_day <= @label.arrival_day < @plan.leaves + @log.size
 
 pub fn Voyage.new(parcel: Parcel, plan: Plan) -> Voyage {
   claim result.parcel == parcel and result.plan == plan
@@ -27,24 +30,30 @@ pub fn Voyage.new(parcel: Parcel, plan: Plan) -> Voyage {
   claim if result.is_delivered() {
     result.last_day() == result.label.arrival_day
   } else {
-    flight.is_finished(result.log, parcels.chart(parcel))
+    flight.is_finished(result.log, plan, parcels.chart(parcel))
   }
 
-  claim every day, entry in result.log {
-    flight.obeys_sunlight(entry, day, plan, parcels.chart(parcel).sky)
+  claim every elapsed, entry in result.log {
+    flight.obeys_sunlight(entry, elapsed, plan, parcels.chart(parcel).sky)
   }
 
   // The gauges and the label are about that flight, and the world that the parcel is addressed to.
-  claim every day, entry in result.log {
-    result.readings[day] == reading_of(entry, parcel.world, day)
+  claim every elapsed, entry in result.log {
+    result.readings[elapsed] == reading_of(entry, parcel.world, plan.leaves + elapsed)
   }
 
-  claim result.label.arrival
-    == reading_of(result.log[result.label.arrival_day], parcel.world, result.label.arrival_day)
-  claim result.label.closest
-    == reading_of(result.log[result.label.closest_day], parcel.world, result.label.closest_day)
-  claim every day, entry in result.log {
-    result.label.closest.km <= reading_of(entry, parcel.world, day).km
+  claim result.label.arrival == reading_of(
+    result.log[result.label.arrival_day - plan.leaves],
+    parcel.world,
+    result.label.arrival_day,
+  )
+  claim result.label.closest == reading_of(
+    result.log[result.label.closest_day - plan.leaves],
+    parcel.world,
+    result.label.closest_day,
+  )
+  claim every elapsed, entry in result.log {
+    result.label.closest.km <= reading_of(entry, parcel.world, plan.leaves + elapsed).km
   }
 
   claim result.is_delivered()
@@ -54,18 +63,18 @@ pub fn Voyage.new(parcel: Parcel, plan: Plan) -> Voyage {
   claim (result.label.verdict == :too_far) == (result.label.closest.km > parcels.terms(parcel).km)
 
   // No day that's both close and gentle goes by without a delivery.
-  claim result.is_delivered() or every day, entry in result.log {
-    reading_of(entry, parcel.world, day).km > parcels.terms(parcel).km
-      or reading_of(entry, parcel.world, day).mps > parcels.terms(parcel).mps
+  claim result.is_delivered() or every elapsed, entry in result.log {
+    reading_of(entry, parcel.world, plan.leaves + elapsed).km > parcels.terms(parcel).km
+      or reading_of(entry, parcel.world, plan.leaves + elapsed).mps > parcels.terms(parcel).mps
   }
 
   // The handover depends on the next day too, so this is about the flight before it's cut short.
   claim if result.is_delivered() {
     delivery.is_handover(
-      readings_of(flight.fly(plan, parcels.chart(parcel)), parcel.world),
+      readings_of(flight.fly(plan, parcels.chart(parcel)), parcel.world, plan.leaves),
       parcels.terms(parcel),
-      parcel.express_day,
-      result.label.arrival_day,
+      parcel.express_day - plan.leaves,
+      result.label.arrival_day - plan.leaves,
     )
   } else {
     result.label.arrival_day == result.label.closest_day
@@ -74,29 +83,31 @@ pub fn Voyage.new(parcel: Parcel, plan: Plan) -> Voyage {
   // A toss is Express just when it's close and gentle on some day up to its express day. This too
   // is about the whole flight, so cutting it short can't hide such a day.
   claim (result.outcome() == :express)
-    == any day, entry in flight.fly(plan, parcels.chart(parcel)) {
-      day <= parcel.express_day
-        and reading_of(entry, parcel.world, day).km <= parcels.terms(parcel).km
-        and reading_of(entry, parcel.world, day).mps <= parcels.terms(parcel).mps
+    == any elapsed, entry in flight.fly(plan, parcels.chart(parcel)) {
+      plan.leaves + elapsed <= parcel.express_day
+        and reading_of(entry, parcel.world, plan.leaves + elapsed).km <= parcels.terms(parcel).km
+        and reading_of(entry, parcel.world, plan.leaves + elapsed).mps <= parcels.terms(parcel).mps
     }
 
   var log = flight.fly(plan, parcels.chart(parcel))
-  var readings = readings_of(log, parcel.world)
-  label = delivery.judge(readings, parcels.terms(parcel), parcel.express_day)
+  var readings = readings_of(log, parcel.world, plan.leaves)
+  label = delivery.judge(readings, parcels.terms(parcel), parcel.express_day - plan.leaves)
   if label.verdict == :delivered {
     log.truncate(label.arrival_day + 1)
     readings.truncate(label.arrival_day + 1)
   }
 
-  Voyage { parcel, plan, log, readings, label }
+  Voyage { parcel, plan, log, readings, label: label.delayed(plan.leaves) }
 }
 
-fn readings_of(log: [Entry], world: World) -> List<Reading> {
+fn readings_of(log: [Entry], world: World, leaves: LeavingDay) -> List<Reading> {
   claim result.size == log.size
-  claim every day, entry in log { result[day] == reading_of(entry, world, day) }
+  claim every elapsed, entry in log {
+    result[elapsed] == reading_of(entry, world, leaves + elapsed)
+  }
 
   var readings = List<Reading>()
-  for day, entry in log { readings.push(reading_of(entry, world, day)) }
+  for elapsed, entry in log { readings.push(reading_of(entry, world, leaves + elapsed)) }
   readings
 }
 
@@ -115,11 +126,16 @@ fn rounded_up(amount: F64) -> Size {
   amount.ceil().to_int(low: 0, high: 1 << 56) else panic("a reading isn't a number")
 }
 
-pub fn Voyage.last_day(self) -> Size { @log.size - 1 }
+// These take and give days of the calendar.
+pub fn Voyage.last_day(self) -> Size { @plan.leaves + @log.size - 1 }
+pub fn Voyage.entry_on(self, day: Int) -> Entry { @log[day - @plan.leaves] }
+pub fn Voyage.reading_on(self, day: Int) -> Reading { @readings[day - @plan.leaves] }
 
 pub fn Voyage.is_delivered(self) -> Bool { @label.verdict == :delivered }
 
-fn Voyage.mishap(self) -> Mishap? { parcels.chart(@parcel).mishap_at(@log[@last_day()].position) }
+fn Voyage.mishap(self) -> Mishap? {
+  parcels.chart(@parcel).mishap_at(@entry_on(@last_day()).position)
+}
 
 pub table Outcome | title: Str {
   express         | "Express"
@@ -158,7 +174,7 @@ pub fn Voyage.outcome(self) -> Outcome {
 
 // Where the suitcase is at a time that may fall between two days of the log.
 pub fn Voyage.position(self, time: F64) -> Vector {
-  day = time.to_int_clamped(0, @last_day())
-  (from, to) = (@log[day].position, @log[min(day + 1, @last_day())].position)
+  day = time.to_int_clamped(@plan.leaves, @last_day())
+  (from, to) = (@entry_on(day).position, @entry_on(min(day + 1, @last_day())).position)
   from + (to - from) * (time - F64(day))
 }

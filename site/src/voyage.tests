@@ -25,7 +25,7 @@ test "no parcel delivers itself before the player has changed anything" {
 fn compare_with_reference(parcel: Parcel, plan: Plan) {
   log = flight.fly(plan, parcels.chart(parcel))
   suitcase = reference.flight_of(plan, log.map(entry => entry.light == :sunlit))
-  world = reference.orbit_of(parcel.world, log.size)
+  world = reference.orbit_of(parcel.world, plan.leaves + log.size)[plan.leaves..]
   finer = List.filled_by(log.size, day => Reading {
     km: suitcase[day].km_from(world[day]).to_int_clamped(0, 1 << 40),
     mps: suitcase[day].mps_from(world[day]).to_int_clamped(0, 1 << 40),
@@ -36,8 +36,10 @@ fn compare_with_reference(parcel: Parcel, plan: Plan) {
     expect (reading.km - finer[day].km).abs() < 50_000 and (reading.mps - finer[day].mps).abs() < 30
   }
 
+  // Here the days before the toss are judged too, as ones on which the suitcase is nowhere near.
+  waiting = List.filled(plan.leaves, Reading { km: 1 << 50, mps: 1 << 50 })
   (label, expected) =
-    (voyage.label, delivery.judge(finer, parcels.terms(parcel), parcel.express_day))
+    (voyage.label, delivery.judge(waiting + finer, parcels.terms(parcel), parcel.express_day))
   expect (label.verdict, label.arrival_day, label.closest_day)
     == (expected.verdict, expected.arrival_day, expected.closest_day)
 }
@@ -63,15 +65,12 @@ test "waits that begin before, on and after the express day agree with the refer
 // Small errors add up over many laps near the sun, so for any plan at all, the reference starts
 // afresh from each day of the log. A full push is 6% of the sun's pull, or sixty times the
 // tolerance.
-test "each day of any flight has the reference's shadows, push and gravity" (
-  parcel: Parcel,
-  plan: Plan,
-) {
+fn compare_each_day(parcel: Parcel, plan: Plan) {
   log = flight.fly(plan, parcels.chart(parcel))
   bodies = log.map(entry => body_at(entry.position, entry.velocity))
   is_lit = List.filled_by(
     log.size,
-    day => plan.opens <= day < plan.folds and not bodies[day].is_shaded(parcel, day),
+    day => plan.opens <= day < plan.folds and not bodies[day].is_shaded(parcel, plan.leaves + day),
   )
   for day in 1..log.size {
     expected = reference.path_from(bodies[day - 1], plan.tilt, is_lit[day - 1..day + 1])[1]
@@ -84,6 +83,19 @@ test "each day of any flight has the reference's shadows, push and gravity" (
     expect bodies[day].km_from(expected) < full_push * 86.4 / 6.0
     expect bodies[day].mps_from(expected) < full_push * radians / 3.0
   }
+}
+
+test "each day of any flight has the reference's shadows, push and gravity" (
+  parcel: Parcel,
+  plan: Plan,
+) {
+  compare_each_day(parcel, plan)
+}
+
+test "so does each day of a dive into the sun that leaves late" {
+  plan = Plan { speed: 2200, heading: 150, tilt: -40, opens: 50, folds: 1095, leaves: 100 }
+  expect Voyage(:sun_hat, plan).outcome() == :scorched and Voyage(:sun_hat, plan).last_day() == 802
+  compare_each_day(:sun_hat, plan)
 }
 
 // These figures come from an earlier program like reference.tests, which wasn't kept. It let
@@ -116,7 +128,7 @@ test "labels agree with a much finer integration" {
     ),
   )
   compare_with_reference(parcel, plan)
-  readings = readings_of(flight.fly(plan, parcels.chart(parcel)), parcel.world)
+  readings = readings_of(flight.fly(plan, parcels.chart(parcel)), parcel.world, 0)
   label = delivery.judge(readings, parcels.terms(parcel), 0)
   expect label.verdict == verdict and (label.arrival_day - day).abs() <= 1
   expect (label.closest.km - km).abs() < 100_000 and (label.arrival.mps - mps).abs() < 30
@@ -162,4 +174,25 @@ test "a toss that leaves on day 0 flies exactly as it always has" {
   (first, express) = old_fingerprints(parcel)
   expect fingerprint(Voyage(parcel, parcels.first_plan(parcel))) == first
   expect fingerprint(Voyage(parcel, express_route(parcel))) == express
+}
+
+test "tosses that wait agree with the reference, and end on a day of the calendar" {
+  (parcel, route, leaves, outcome, day) = each(
+    (Parcel.marmalade, (500, 30, 35, 20, 600), 40, Outcome.delivered, 769),
+    (Parcel.marmalade, (3000, 30, 50, 110, 390), 190, Outcome.express, 422),
+    (Parcel.ice, (500, 150, -35, 20, 1095), 550, Outcome.delivered, 811),
+    (Parcel.ice, (0, 0, 0, 0, 0), 800, Outcome.too_far, 1095),
+    (Parcel.comb, (0, 0, 35, 0, 500), 183, Outcome.too_far, 2555),
+  )
+  (speed, heading, tilt, opens, folds) = route
+  plan = Plan { speed, heading, tilt, opens, folds, leaves }
+  expect Voyage(parcel, plan).outcome() == outcome and Voyage(parcel, plan).last_day() == day
+  compare_with_reference(parcel, plan)
+}
+
+test "any toss starts from the reference's station on its leaving day" (plan: Plan) {
+  first = Voyage(:ice, plan).entry_on(plan.leaves)
+  (found, expected) =
+    (body_at(first.position, first.velocity), reference.flight_of(plan, [false])[0])
+  expect found.km_from(expected) < 1.0 and found.mps_from(expected) < 0.001
 }

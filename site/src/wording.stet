@@ -45,7 +45,7 @@ pub fn remark(voyage: Voyage) -> Text {
 fn bearing(voyage: Voyage) -> Text {
   day = voyage.label.closest_day
   world = voyage.parcel.world
-  (here, there) = (voyage.log[day].position, world.motion(day).position)
+  (here, there) = (voyage.entry_on(day).position, world.motion(day).position)
   lead = here.cross(there).atan2(here.dot(there)).to_degrees()
   rise = (there.length() - here.length()) * km_per_au / 1e6
   "At the closest approach, {world.title} was {along(lead)} and {across(rise)} the sun."
