@@ -24,6 +24,7 @@ table notch(setting: Setting) -> Int {
   :heading         => 5
   :tilt            => 1
   :opens or :folds => 10
+  :leaves          => 10
 }
 
 pub fn Tip.applied(self, parcel: Parcel, plan: Plan) -> Plan {
@@ -86,6 +87,7 @@ pub fn Tip.words(self) -> Text {
     :set(:tilt, tilt) => "Try a tilt of {tilt}°."
     :set(:opens, days) => "Try opening after {days.with_noun("day", "days")}."
     :set(:folds, days) => "Try folding after {days.with_noun("day", "days")}."
+    :set(:leaves, day) => "Try leaving on day {day}."
     :delay(days) => "Try opening and folding {days.abs().with_noun("day", "days")} {if days < 0 { "earlier" } else { "later" }}."
     :start_over => "I can't see one change that helps much. Try starting from the almanac's route."
   }

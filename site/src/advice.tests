@@ -20,6 +20,7 @@ test "following the tips delivers every parcel, even from a hopeless start" {
     parcels.first_plan(parcel),
     Plan { speed: 0, heading: 0, tilt: 0, opens: 0, folds: 0 },
     Plan { speed: 3000, heading: 180, tilt: -35, opens: 0, folds: 1000 },
+    Plan { ..parcels.first_plan(parcel), leaves: 800 },
   )
   expect tosses_to_deliver(parcel, first) <= 10
 }
@@ -32,6 +33,7 @@ test "a tip's words say just what it sets" {
     (Tip.set(:tilt, 38), "Try a tilt of 38°.", Plan { ..plan, tilt: 38 }),
     (Tip.set(:opens, 50), "Try opening after 50 days.", Plan { ..plan, opens: 50 }),
     (Tip.set(:folds, 460), "Try folding after 460 days.", Plan { ..plan, folds: 460 }),
+    (Tip.set(:leaves, 40), "Try leaving on day 40.", Plan { ..plan, leaves: 40 }),
     (
       Tip.delay(30),
       "Try opening and folding 30 days later.",
@@ -44,4 +46,15 @@ test "a tip's words say just what it sets" {
     ),
   )
   expect tip.words() == words and tip.applied(:marmalade, plan) == expected
+}
+
+test "the clerk tries other leaving days, both later and earlier, within the limits" {
+  plan = Plan { speed: 500, heading: 30, tilt: 35, opens: 20, folds: 600, leaves: 700 }
+  tips = candidates(:marmalade, plan)
+  expect List.filled_by(2000, i => i - 500).filter(day => tips.has(:set(:leaves, day)))
+    == [300, 550, 640, 670, 690, 710, 730, 760, 800]
+}
+
+test "the almanac's routes leave on day 0" (parcel: Parcel, plan: Plan) {
+  expect Tip.start_over.applied(parcel, plan).leaves == 0
 }

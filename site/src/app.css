@@ -32,7 +32,7 @@ hgroup p { margin: 0; color: var(--faint); font: italic 16px var(--font-heading)
 }
 
 /* On an upright phone, the chart stays in sight while the controls scroll under it. */
-@media (max-width: 740px) and (min-height: 620px) {
+@media (max-width: 740px) and (min-height: 540px) {
   .desk { display: flex; flex-direction: column; align-items: stretch; gap: 12px; }
   .stage { order: -1; position: sticky; top: 0; z-index: 5; margin-inline: -16px; padding: 6px 12px; background: var(--night); box-shadow: 0 6px 12px #0008; }
 }

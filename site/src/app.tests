@@ -68,3 +68,24 @@ test "on an upright phone, the chart stays in sight above the control that's in 
   (chart, button) = (tab.bounding_box(css(".chart")), tab.bounding_box("Both later"))
   expect chart.y >= 0.0 and chart.y + chart.height < button.y < 760.0
 }
+
+test "the chart and the toss button fit in 1280 by 800" {
+  tab = open_tab("/")
+  tab.resize(1280, 800)
+  for box in [tab.bounding_box(css(".stage")), tab.bounding_box("Toss the suitcase")] {
+    expect box.y >= 0.0 and box.y + box.height <= 800.0
+  }
+}
+
+test "on a phone, the chart stays in sight while the leaving day slides" {
+  (width, height) = each((390, 760), (375, 553))
+  tab = open_tab("/")
+  tab.resize(width, height)
+  tab.click("Both later")
+  tab.focus("Leaves day slider")
+  tab.press("right")
+  (chart, slider) = (tab.bounding_box(css(".chart")), tab.bounding_box("Leaves day slider"))
+  expect tab.value("Leaves day") == "1"
+  expect chart.y >= 0.0 and chart.y + chart.height < slider.y
+  expect slider.y + slider.height <= F64(height)
+}

@@ -16,16 +16,20 @@ pub fn place_of(tab: BrowserTab, selector: Str) -> Vector {
 
 pub fn is_at(point: Vector, x: F64, y: F64) -> Bool { (point - Vector { x, y }).length() < 0.5 }
 
-pub const fields = ["Strength", "Direction", "Tilt", "Opens after", "Folds after"]
+pub const fields = ["Strength", "Direction", "Tilt", "Opens after", "Folds after", "Leaves day"]
 
 pub fn enter(tab: BrowserTab, field: Str, text: Str) {
   tab.type(field, text)
   tab.press("enter")
 }
 
-pub fn settings(tab: BrowserTab) -> Text { fields.map(field => tab.value(field)).join(" ") }
+// As in a link, the leaving day is left out if it's 0.
+pub fn settings(tab: BrowserTab) -> Text {
+  shown = if tab.value("Leaves day") == "0" { 5 } else { 6 }
+  fields[..shown].map(field => tab.value(field)).join(" ")
+}
 
-// Sets the five fields, from text such as `settings` gives.
+// Sets the first five fields or all six, from text such as `settings` gives.
 pub fn set_plan(tab: BrowserTab, plan: Str) {
   for i, word in plan.split(' ').list() { enter(tab, fields[i], word) }
 }

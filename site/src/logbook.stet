@@ -10,6 +10,7 @@ pub view Logbook() {
     column("number", "Toss"),
     column("outcome", "Postmark"),
     column("plan.speed", "Throw", numeric: true),
+    column("plan.leaves", "Left on", numeric: true),
     column("plan.tilt", "Sail tilt", numeric: true),
     column("plan.opens", "Open after", numeric: true),
     column("label.closest.km", "Closest", numeric: true),
@@ -38,6 +39,7 @@ pub view Logbook() {
             {toss.outcome.title}
           </span>
           "plan.speed" => "{toss.plan.speed} m/s at {toss.plan.heading}°"
+          "plan.leaves" => "day {toss.plan.leaves}"
           "plan.tilt" => "{toss.plan.tilt}°"
           "plan.opens" => "{toss.plan.opens} to {toss.plan.folds} days"
           "label.closest.km" => "{wording.distance(toss.label.closest.km)}"

@@ -1,6 +1,6 @@
 import test_tabs { css, open_tab, wait }
 
-import ./helpers { set_plan, settings, text_of, to_mars, toss_and_skip }
+import ./helpers { enter, set_plan, settings, text_of, to_mars, toss_and_skip }
 
 with test_tabs
 
@@ -14,8 +14,8 @@ test "each toss gets one row, however often it's replayed" {
   tab.click("Play")
   wait(1s)
   expect text_of(tab, "tbody td")
-    == "No. 2 | Delivered | 800 m/s at 60° | 35° | 65 to 650 days | 10.4 million km | 1.96 km/s | 732 | Use again"
-      + " | No. 1 | Too far | 500 m/s at 30° | 35° | 20 to 520 days | 23.1 million km | 1.35 km/s | 940 | Use again"
+    == "No. 2 | Delivered | 800 m/s at 60° | day 0 | 35° | 65 to 650 days | 10.4 million km | 1.96 km/s | 732 | Use again"
+      + " | No. 1 | Too far | 500 m/s at 30° | day 0 | 35° | 20 to 520 days | 23.1 million km | 1.35 km/s | 940 | Use again"
 }
 
 test "the earliest delivery outlasts later misses, and can be used again" {
@@ -28,4 +28,19 @@ test "the earliest delivery outlasts later misses, and can be used again" {
     == [10, 9, 8, 7, 6, 5, 4, 3, 1].map(it => "No. {it}")
   tab.click("Use again: toss 1")
   expect settings(tab) == to_mars
+}
+
+test "the leaving day is in the logbook, is kept through a reload, and can be used again" {
+  tab = open_tab("/")
+  set_plan(tab, "3000 30 50 110 390 190")
+  toss_and_skip(tab)
+  expect text_of(tab, ".entry") == "5.8 million km, day 422 | 2.39 km/s | Day 422"
+  enter(tab, "Leaves day", "900")
+  tab.reload()
+  expect settings(tab) == "3000 30 50 110 390 800"
+  expect text_of(tab, ".stamp.express small") == "★ Day 422"
+  expect text_of(tab, "tbody td")
+    == "No. 1 | Express | 3000 m/s at 30° | day 190 | 50° | 110 to 390 days | 5.8 million km | 2.39 km/s | 422 | Use again"
+  tab.click("Use again: toss 1")
+  expect settings(tab) == "3000 30 50 110 390 190"
 }

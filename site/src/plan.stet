@@ -30,7 +30,7 @@ pub data Plan {
 pub Plan is Json
 pub Plan is Fields
 
-pub type Setting = speed | heading | tilt | opens | folds
+pub type Setting = speed | heading | tilt | opens | folds | leaves
 
 pub fn Plan.get(self, setting: Setting) -> Int {
   match setting {
@@ -39,15 +39,17 @@ pub fn Plan.get(self, setting: Setting) -> Int {
     :tilt => @tilt
     :opens => @opens
     :folds => @folds
+    :leaves => @leaves
   }
 }
 
-// A value that's out of range stops at the limit, except that a heading goes round. Either day
-// pushes the other one ahead of it.
+// A value that's out of range stops at the limit, except that a heading goes round. Either end of
+// the timer pushes the other one ahead of it.
 pub fn Plan.changed(self, setting: Setting, value: Int, last_day: Day) -> Plan {
   claim if @folds <= last_day { result.folds <= last_day }
 
-  // A value that the control allows is taken exactly, and nothing else moves but the other day.
+  // A value that the control allows is taken exactly, and nothing else moves but the timer's
+  // other end.
   claim if is_allowed(setting, value, last_day) { result.get(setting) == value }
   claim every other: Setting {
     other == setting
@@ -62,6 +64,7 @@ pub fn Plan.changed(self, setting: Setting, value: Int, last_day: Day) -> Plan {
     :tilt => Plan { ..self, tilt: value.clamp(-max_tilt, max_tilt) }
     :opens => Plan { ..self, opens: day, folds: max(day, @folds) }
     :folds => Plan { ..self, opens: min(day, @opens), folds: day }
+    :leaves => Plan { ..self, leaves: value.clamp(0, max_wait) }
   }
 }
 
@@ -71,6 +74,7 @@ spec fn is_allowed(setting: Setting, value: Int, last_day: Day) -> Bool {
     :heading => -180 <= value <= 180
     :tilt => -80 <= value <= 80
     :opens | :folds => 0 <= value <= last_day
+    :leaves => 0 <= value <= 800
   }
 }
 
@@ -80,7 +84,7 @@ fn wrapped(degrees: Int) -> Heading {
   Heading.of(degrees) else ((degrees.floor_mod(360) + 180) % 360 - 180)
 }
 
-// Moves both days together, as far as the calendar allows.
+// Moves both ends of the timer together, as far as the calendar allows.
 pub fn Plan.delayed(self, days: Int, last_day: Day) -> Plan {
   claim result.folds - result.opens == @folds - @opens
   claim if @folds <= last_day { result.folds <= last_day }

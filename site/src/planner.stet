@@ -3,7 +3,7 @@ import widgets/range_slider { Range }
 
 import ./courier
 import ./dials { SailDiagram, ThrowDial }
-import ./plan { Setting, max_throw }
+import ./plan { Setting, max_throw, max_wait }
 import ./sail { max_tilt }
 
 const delay_step = 10
@@ -18,6 +18,8 @@ pub view Planner() {
   <section class="suitcase" aria-label="The suitcase">
     <fieldset disabled={courier.is_in_flight}>
       <legend>"The throw"</legend>
+      // This comes first, to be next to the chart even where that isn't pinned to the top.
+      <Slider setting={:leaves} label="Leaves day" unit="" low={0} high={max_wait} step={1}/>
       <div class="throw">
         <ThrowDial/>
         <Slider setting={:speed} label="Strength" unit="m/s" low={0} high={max_throw} step={50}/>

@@ -68,3 +68,15 @@ test "a number that's typed but not entered still goes with the toss" {
   tab.click("Toss the suitcase")
   expect tab.attribute(css(".craft"), "transform") == "rotate(12)"
 }
+
+test "the leaving day starts at 0, stops at its limits, and moves no other setting" {
+  tab = open_tab("/")
+  expect tab.value("Leaves day") == "0" and tab.value("Leaves day slider") == "0"
+  tab.type("Leaves day slider", "41")
+  expect settings(tab) == "500 30 35 20 520 41"
+  enter(tab, "Folds after", "1460")
+  enter(tab, "Leaves day", "801")
+  expect settings(tab) == "500 30 35 20 1460 800" and tab.value("Leaves day slider") == "800"
+  enter(tab, "Leaves day", "-1")
+  expect settings(tab) == "500 30 35 20 1460"
+}

@@ -35,6 +35,10 @@ test "a damaged link says so, and leaves the usual settings" {
     "hat_500_150_-35_20_500",
     "sun_hat_500_150_-35_20",
     "sun_hat_500_150_-35_20_500_7_7",
+    "sun_hat_2200_150_-40_50_1095_0",
+    "sun_hat_2200_150_-40_50_1095_801",
+    "sun_hat_2200_150_-40_50_1095_-1",
+    "sun_hat_2200_150_-40_50_1095_040",
   )
   tab = open_tab("/?toss={code}")
   expect tab.is_visible(warning)
@@ -54,7 +58,7 @@ test "a Mercury link sets the suitcase, and leaves the toss to the player" {
 test "each parcel's copied link opens as it was set, untouched or at either end of the controls" {
   parcel = each(Parcel.all)
   last_day = parcels.chart(parcel).last_day
-  change: Text? = each(none, "0 -180 -80 0 0", "3000 180 80 {last_day} {last_day}")
+  change: Text? = each(none, "0 -180 -80 0 0", "3000 180 80 {last_day} {last_day} 800")
   tab = open_tab("/")
   pick(tab, parcel.world.title)
   if change is some(plan) { set_plan(tab, plan) }
@@ -79,5 +83,22 @@ test "a link leaves the stamp and the logbook that have been earned" {
   expect suitcase(later) == "Mercury: 500 150 -35 20 500"
   expect text_of(later, ".stamp.express small") == "★ Day 542"
   expect text_of(later, "tbody td")
-    == "No. 1 | Express | 2200 m/s at 150° | -40° | 50 to 530 days | 2.2 million km | 1.12 km/s | 542 | Use again"
+    == "No. 1 | Express | 2200 m/s at 150° | day 0 | -40° | 50 to 530 days | 2.2 million km | 1.12 km/s | 542 | Use again"
+}
+
+test "a link has the leaving day unless it's 0, and a link without one goes back to day 0" {
+  tab = open_tab("/")
+  pick(tab, "Mercury")
+  set_plan(tab, "2200 150 -40 50 1095 100")
+  tab.click("Copy a link")
+  expect (tab.copied() else "").ends_with("/?toss=sun_hat_2200_150_-40_50_1095_100")
+
+  friend = open_tab("/?toss=sun_hat_2200_150_-40_50_1095_100", browser: "phone")
+  expect suitcase(friend) == "Mercury: 2200 150 -40 50 1095 100"
+  friend.visit("/?toss=sun_hat_2200_150_-40_50_530")
+  expect suitcase(friend) == "Mercury: 2200 150 -40 50 530"
+  friend.click("Copy a link")
+  expect (friend.copied() else "").ends_with("/?toss=sun_hat_2200_150_-40_50_530")
+  toss_and_skip(friend)
+  expect text_of(friend, ".stamp.express small") == "★ Day 542"
 }

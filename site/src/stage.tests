@@ -10,7 +10,9 @@ fn day(tab: BrowserTab) -> Int {
 
 test "the suitcase is locked from the toss until the voyage ends, even while it's paused" {
   tab = open_tab("/")
-  controls = ["Strength", "Tilt slider", "Folding slider", "Both later"]
+  controls = [
+    "Strength", "Tilt slider", "Folding slider", "Both later", "Leaves day", "Leaves day slider",
+  ]
   tab.click("Toss the suitcase")
   tab.click("Pause")
   expect controls.all(it => tab.is_disabled(it)) and tab.is_disabled("Locked, and in flight")

@@ -47,7 +47,7 @@ test "a toss that was saved under the old rule stays as it was, and earns gold i
     `{"by_parcel":[["marmalade",{"recent":[` + late_toss + `],"best":` + late_toss + `}]]}`,
   )
   tab.reload()
-  old_row = "No. 1 | Delivered | 2350 m/s at 105° | 29° | 17 to 1110 days | 9.9 million km | 0.79 km/s | 675 | Use again"
+  old_row = "No. 1 | Delivered | 2350 m/s at 105° | day 0 | 29° | 17 to 1110 days | 9.9 million km | 0.79 km/s | 675 | Use again"
   expect text_of(tab, ".stamp.delivered small") == "✓ Day 675"
     and text_of(tab, "tbody td") == old_row
 
@@ -57,8 +57,51 @@ test "a toss that was saved under the old rule stays as it was, and earns gold i
     if is_reloaded { tab.reload() }
     expect text_of(tab, ".stamp.express small") == "★ Day 650"
     expect text_of(tab, "tbody td")
-      == "No. 2 | Express | 2350 m/s at 105° | 29° | 17 to 1110 days | 10.0 million km | 0.69 km/s | 650 | Use again | {old_row}"
+      == "No. 2 | Express | 2350 m/s at 105° | day 0 | 29° | 17 to 1110 days | 10.0 million km | 0.69 km/s | 650 | Use again | {old_row}"
   }
+}
+
+// The game saved these before a toss could wait.
+const old_hat = `{"speed":2200,"heading":150,"tilt":-40,"opens":50,"folds":530}`
+
+const old_express = `{"number":1,"plan":`
+  + old_hat
+  + `,"label":{"verdict":"delivered","arrival_day":542,"arrival":{"km":2156933,"mps":1112},`
+  + `"closest_day":542,"closest":{"km":2156933,"mps":1112}},"outcome":"express"}`
+
+const old_histories =
+  `{"by_parcel":[["sun_hat",{"recent":[` + old_express + `],"best":` + old_express + `}]]}`
+
+const old_suitcases = `{"last_set":"marmalade","plans":[["sun_hat",`
+  + old_hat
+  + `],["marmalade",{"speed":500,"heading":30,"tilt":35,"opens":20,"folds":600}]]}`
+
+test "stamps, rows and settings that were saved without a leaving day all leave on day 0" {
+  tab = open_tab("/")
+  tab.store(:local, "histories", old_histories)
+  tab.store(:local, "suitcases", old_suitcases)
+  tab.reload()
+  expect settings(tab) == "500 30 35 20 600" and not tab.is_visible(unreadable)
+  pick(tab, "Mercury")
+  expect settings(tab) == "2200 150 -40 50 530"
+    and text_of(tab, ".stamp.express small") == "★ Day 542"
+  expect text_of(tab, "tbody td")
+    == "No. 1 | Express | 2200 m/s at 150° | day 0 | -40° | 50 to 530 days | 2.2 million km | 1.12 km/s | 542 | Use again"
+  enter(tab, "Leaves day", "100")
+  tab.click("Use again: toss 1")
+  expect settings(tab) == "2200 150 -40 50 530"
+}
+
+test "a stamp keeps the earliest day of the calendar, and not the shortest flight" {
+  tab = open_tab("/")
+  for plan in [to_mars, "500 30 35 20 600 40"] {
+    set_plan(tab, plan)
+    toss_and_skip(tab)
+  }
+
+  // The second flew for only 729 days.
+  expect text_of(tab, "tbody td:nth-child(9)") == "769 | 732"
+  expect text_of(tab, ".stamp.delivered small") == "✓ Day 732"
 }
 
 test "picking up another parcel finishes the toss that's in flight, but the same one doesn't" {

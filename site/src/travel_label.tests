@@ -92,7 +92,7 @@ test "a wait that has begun in time for gold ends on the express day, and so doe
   expect text_of(tab, ".entry, .postmark") == on_express_day
   expect text_of(tab, ".calendar b, .gauge b") == "Day 650 | 10.0 million km | 0.69 km/s"
   expect text_of(tab, "tbody td")
-    == "No. 1 | Express | 2350 m/s at 105° | 29° | 17 to 1110 days | 10.0 million km | 0.69 km/s | 650 | Use again"
+    == "No. 1 | Express | 2350 m/s at 105° | day 0 | 29° | 17 to 1110 days | 10.0 million km | 0.69 km/s | 650 | Use again"
   expect text_of(tab, ".stamp.express small") == "★ Day 650"
   expect text_of(tab, ".remark").ends_with("That was quick enough for a gold stamp.")
 
