@@ -4,6 +4,7 @@ import storage
 import ./desk { Desk, Move }
 import ./history { Histories }
 import ./parcels { Parcel }
+import ./pencil { Pencil }
 import ./plan { Plan, Setting }
 import ./playback { Speed }
 import ./shelf
@@ -28,6 +29,7 @@ pub live history = @histories.about(@parcel)
 pub live parcel = @desk.parcel
 pub live chart = parcels.chart(@parcel)
 pub live plan = @desk.plan(@history)
+pub live pencil = Frozen.of(Pencil(@parcel, @plan))
 
 live mode = @desk.mode
 pub live label = @desk.playback?.recorded
@@ -35,15 +37,17 @@ pub live is_in_flight = @desk.is_in_flight()
 pub live landed = if @is_in_flight { none } else { @voyage }
 pub live is_playing = @mode == :playing
 
-// The voyage that the chart is showing, and the day of the calendar that it has reached.
+// The chart shows either a look along the pencil line or a voyage, on a day of the calendar.
+pub live look = if @mode == :planning { @pencil.look(@desk.days_ahead) } else { none }
 pub live watched = if @mode == :planning { none } else { @voyage }
-pub live time = if @mode == :planning { F64(@plan.leaves) } else { @desk.playback?.time() else 0.0 }
-pub live day = if @mode == :planning { @plan.leaves } else { @desk.playback?.day() else 0 }
+pub live time = if @look is some(look) { F64(look.day) } else { @desk.playback?.time() else 0.0 }
+pub live day = if @look is some(look) { look.day } else { @desk.playback?.day() else 0 }
 
 pub fn pick_up(chosen: Parcel) { make(:pick_up(chosen)) }
 pub fn adopt(chosen: Plan) { make(:adopt(chosen)) }
 pub fn set(setting: Setting, value: Int) { adopt(@plan.changed(setting, value, @chart.last_day)) }
 pub fn delay(days: Int) { adopt(@plan.delayed(days, @chart.last_day)) }
+pub fn look_at(to_day: Int) { make(:look(@pencil.days_to(to_day))) }
 pub fn toss() { make(:toss) }
 pub fn set_speed(chosen: Speed) { @speed = chosen }
 pub fn play_or_pause() { make(:play_or_pause) }

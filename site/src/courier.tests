@@ -120,6 +120,7 @@ type Step =
   | enter(Setting, u8)
   | delay
   | open_link(Parcel)
+  | slide
   | toss
   | finish
   | use_again
@@ -134,6 +135,7 @@ fn shuffled_steps(seed: u8) -> List<Step> {
       :enter(Setting.all[rng.below(Setting.all.size)], u8(rng.below(256))),
       :delay,
       :open_link(Parcel.all[rng.below(Parcel.all.size)]),
+      :slide,
       :toss,
       :finish,
       :use_again,
@@ -151,6 +153,7 @@ fn take_step(tab: BrowserTab, step: Step) {
     :enter(setting, value) => if not is_locked { enter(tab, fields[Int(setting)], "{value}") }
     :delay => if not is_locked { tab.click("Both later") }
     :open_link(chosen) => tab.visit("/?toss={chosen.name}_800_150_-40_0_230")
+    :slide => tab.press_in("Day of the voyage", "right")
     :toss => tab.press_in("4 mo", "t")
     :finish => tab.press_in("4 mo", "s")
     :use_again => if not is_locked and tab.count(css("tbody button")) > 0 {

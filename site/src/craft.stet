@@ -1,8 +1,8 @@
 // The suitcase and its sail, drawn at the origin with the sun to the left.
 import ./sail { Light, Tilt }
 
-pub view Craft(tilt: Tilt, light: Light) {
-  <g class="craft {light.name}" transform="rotate({-tilt})">
+pub view Craft(tilt: Tilt, light: Light, is_penciled: Bool = false) {
+  <g class="craft {light.name}" class.penciled={is_penciled} transform="rotate({-tilt})">
     <g class="sail">
       <path class="rigging" d="M-3 0L9 -22M-3 0L9 22"/>
       <path class="mirror" d="M9 -22L2 0L9 22L16 0Z"/>

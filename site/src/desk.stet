@@ -7,12 +7,13 @@ import ./plan { Plan }
 import ./playback { Playback, Speed }
 import ./voyage { Voyage }
 
-// While the player is planning, the chart shows the leaving day and the pencil line.
+// While the player is planning, the chart shows the pencil line, and looks ahead along it.
 pub type Mode = planning | playing | paused
 
 pub type Move =
   | pick_up(Parcel)
   | adopt(Plan)
+  | look(days_ahead: Size)
   | toss
   | play_or_pause
   | seek(day: Int)
@@ -27,6 +28,8 @@ pub type Desk {
   pub readonly mode: Mode = :planning,
   pub readonly voyage: Frozen<Voyage>? = none,
   pub readonly playback: Playback? = none,
+  // How many days after the toss the look is, even while the pencil line is too short for that.
+  pub readonly days_ahead: Size = 0,
   drafts: Map<Parcel, Plan>,
 }
   // What's played is the latest toss of the parcel in hand, so any label that's shown is its own.
@@ -63,6 +66,14 @@ pub fn Desk.make(edit self, move: Move, history: History) -> Frozen<Voyage>? {
   // Changing the settings never gives the caller anything to record.
   claim if move is :adopt(_) { result is none }
 
+  // Nor does looking ahead, which changes nothing but the look.
+  claim if move is :look(days) {
+    result is none and identical(self, Desk { ..old self, days_ahead: days })
+  }
+
+  // The look stays as far ahead through any other move, until another parcel is picked up.
+  claim move is :look(_) or @days_ahead == if @parcel == old @parcel { old @days_ahead } else { 0 }
+
   // A flight only ends at its last day, or when another parcel is picked up.
   claim if result is not none { @parcel != old @parcel or @playback?.is_at_end() == true }
   claim if was_in_flight and move is :seek(day) and old @voyage is some(voyage) {
@@ -89,6 +100,7 @@ pub fn Desk.make(edit self, move: Move, history: History) -> Frozen<Voyage>? {
   match move {
     :pick_up(chosen) => @pick_up(chosen)
     :adopt(chosen) => if flying is none { @adopt(chosen) }
+    :look(days) => @days_ahead = days
     :toss => if flying is none { @toss(@plan(history)) }
     :play_or_pause => @play_or_pause()
     :seek(day) => @seek(day)
@@ -104,6 +116,7 @@ fn Desk.pick_up(edit self, chosen: Parcel) {
   @parcel = chosen
   @voyage = none
   @playback = none
+  @days_ahead = 0
   @mode = :planning
 }
 

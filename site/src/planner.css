@@ -1,7 +1,7 @@
 .suitcase {
   position: relative;
   display: grid;
-  gap: 14px;
+  gap: 12px;
   margin-top: 20px;
   padding: 20px 22px 22px;
   border-radius: 20px;

@@ -7,6 +7,8 @@ polyline { fill: none; stroke-linecap: round; stroke-linejoin: round; }
 /* A folded suitcase goes over the same ground again and again, which would smudge any dashes. */
 .pencil .folded { stroke-width: 1.4; stroke-dasharray: none; opacity: 0.8; }
 
+.sketch circle { fill: var(--cream); }
+
 .trail polyline { stroke-width: 3; }
 .trail .folded { stroke-width: 1.8; }
 

@@ -4,33 +4,41 @@ import ./drawing { Scale, moved_to }
 import ./flight { Chart }
 import ./legs { Leg, legs_of }
 import ./parcels { Parcel }
-import ./plan { Plan }
+import ./pencil { Look, Pencil }
 import ./portraits { Portrait }
+import ./sail { Tilt }
 import ./units { km_per_au }
 import ./vector { Vector }
 import ./voyage { Voyage }
 
-// Where a plan would take the suitcase. Whether anyone will be there is left for the toss to show.
-pub view PencilLine(plan: Plan, chart: Chart) {
+// Where a plan would take the suitcase. Whether that delivers it is left for the toss to show.
+pub view PencilLine(pencil: Frozen<Pencil>, chart: Chart) {
   live scale = Scale(chart)
-  live log = flight.fly(plan, chart)
 
   <g class="pencil">
-    for leg in legs_of(@log, @log.size) {
-      <polyline class={leg.light.name} points={@scale.points(leg.positions(@log))}/>
+    for leg in legs_of(pencil.log, pencil.log.size) {
+      <polyline class={leg.light.name} points={@scale.points(leg.positions(pencil.log))}/>
     }
   </g>
-  if plan.opens < plan.folds {
-    if @log.get(plan.opens) is some(entry) {
+  if pencil.plan.opens < pencil.plan.folds {
+    if pencil.log.get(pencil.plan.opens) is some(entry) {
       <Pin word="opens" point={@scale.point(entry.position)}/>
     }
-    if @log.get(plan.folds) is some(entry) {
+    if pencil.log.get(pencil.plan.folds) is some(entry) {
       <Pin word="folds" point={@scale.point(entry.position)}/>
     }
   }
-  if @log.last() is some(entry) and chart.mishap_at(entry.position) is some(mishap) {
+  if pencil.log.last() is some(entry) and chart.mishap_at(entry.position) is some(mishap) {
     <Pin word={mishap.name} point={@scale.point(entry.position)}/>
   }
+}
+
+// The suitcase in pencil, where it would be on the day that's looked at. The dot is the exact spot.
+pub view Sketch(look: Look, tilt: Tilt, chart: Chart) {
+  <g class="sketch" transform="{Scale(chart).placement(look.entry.position)} scale(1.35)">
+    <Craft tilt={tilt} light={look.entry.light} is_penciled={true}/>
+    <circle r="1.8"/>
+  </g>
 }
 
 view Pin(word: Literal, point: Vector) {

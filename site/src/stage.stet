@@ -1,10 +1,10 @@
-// The chart, and the controls that play a voyage on it.
+// The chart, and the controls that look ahead or play a voyage on it.
 import icons { Icon }
 
 import ./courier
 import ./orrery { Orrery }
 import ./playback { Speed }
-import ./route { Doorstep, Fireworks, NearMiss, PencilLine, Trail }
+import ./route { Doorstep, Fireworks, NearMiss, PencilLine, Sketch, Trail }
 import ./sail { Light }
 
 table describe(light: Light) -> Str {
@@ -28,10 +28,13 @@ pub view Stage() {
         }
         <Trail voyage={voyage} day={courier.day} time={courier.time}/>
       } else {
-        <PencilLine plan={courier.plan} chart={courier.chart}/>
+        <PencilLine pencil={courier.pencil} chart={courier.chart}/>
       }
       if courier.landed is some(voyage) and not voyage.is_delivered() {
         <NearMiss voyage={voyage}/>
+      }
+      if courier.look is some(look) {
+        <Sketch look={look} tilt={courier.plan.tilt} chart={courier.chart}/>
       }
     </svg>
     <Calendar/>
@@ -43,21 +46,27 @@ pub view Stage() {
 }
 
 view Calendar() {
+  live light =
+    courier.watched.map(it => it.entry_on(courier.day).light) else courier.look?.entry.light
+
   <p class="calendar">
     <b>"Day {courier.day}"</b>
     if courier.watched is not none {
       <span>"{(F64(courier.day) / 365.25).to_fixed(1)} years"</span>
+    } else if courier.day > courier.plan.leaves {
+      <span>"Looking ahead"</span>
     } else {
       <span>"At the station"</span>
     }
   </p>
-  if courier.watched is some(voyage) {
-    light = voyage.entry_on(courier.day).light
+  if @light is some(light) {
     <p class="light-now {light.name}">{describe(light)}</p>
   }
 }
 
 view Transport() {
+  live is_looking = courier.look is not none
+
   <div class="transport">
     <button
       class="icon"
@@ -78,11 +87,10 @@ view Transport() {
     <input
       type="range"
       aria-label="Day of the voyage"
-      min={courier.voyage?.plan.leaves else 0}
-      max={courier.chart.last_day}
-      disabled={courier.voyage is none}
+      min={courier.watched?.plan.leaves else courier.plan.leaves}
+      max={if @is_looking { courier.pencil.last_day() } else { courier.chart.last_day }}
       value={courier.day}
-      on.input={courier.seek(value)}
+      on.input={if @is_looking { courier.look_at(value) } else { courier.seek(value) }}
     />
     <div class="speeds">
       <div class="segmented" role="group" aria-label="Playback speed">

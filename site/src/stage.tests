@@ -1,6 +1,8 @@
 import test_tabs { BrowserTab, css, open_tab, wait }
 
-import ./helpers { enter, is_at, place_of, read_point, set_plan, text_of, to_mars, toss_and_skip }
+import ./helpers {
+  enter, is_at, pick, place_of, read_point, set_plan, settings, text_of, to_mars, toss_and_skip,
+}
 
 with test_tabs
 
@@ -121,4 +123,114 @@ test "a toss and its replay start on the leaving day, and the timer counts from 
   expect place_of(tab, ".fireworks") == place_of(tab, ".traveler")
   tab.click("Play")
   expect day(tab) == 40
+}
+
+fn slide_to(tab: BrowserTab, when: Int) { tab.type("Day of the voyage", "{when}") }
+
+// The day slider's lowest day, its day and its highest.
+fn slider(tab: BrowserTab) -> Text {
+  limits = ["min", "max"].map(name => tab.attribute("Day of the voyage", name) else "")
+  "{limits[0]} {tab.value("Day of the voyage")} {limits[1]}"
+}
+
+// The ring round Mars is 19 units in radius.
+fn is_in_ring(tab: BrowserTab) -> Bool {
+  (place_of(tab, ".sketch") - place_of(tab, ".doorstep")).length() < 19.0
+}
+
+// Where the suitcase, Mars, the station, the ring and a shadow are, and what light the sail has.
+fn scene(tab: BrowserTab, suitcase: Str) -> List<Text?> {
+  [suitcase, "{suitcase} .craft", ".world.mars", ".world.station", ".doorstep"].map(
+    it => tab.attribute(css(it), "transform")
+  ) + [tab.attribute(css(".shadow:nth-child(3)"), "points"), text_of(tab, ".light-now")]
+}
+
+test "looking ahead finds a window and records nothing, and the toss ends just where it looked" {
+  tab = open_tab("/")
+  set_plan(tab, "500 30 35 20 600")
+  slide_to(tab, 729)
+  expect not is_in_ring(tab) and tab.is_visible("Looking ahead")
+  enter(tab, "Leaves day", "40")
+  expect day(tab) == 769 and is_in_ring(tab)
+
+  (looked, saved) = (scene(tab, ".sketch"), tab.stored(:local, "suitcases"))
+  for when in [1460, 769] {
+    slide_to(tab, when)
+    expect day(tab) == when and tab.texts(css(".entry")).all(it => it.is_empty())
+    expect tab.count(css(".postmark, .stamp:not(.waiting), .gauges, .fireworks, .traveler")) == 0
+    expect tab.has_text(css(".logbook"), "will be kept here")
+  }
+
+  expect settings(tab) == "500 30 35 20 600 40" and tab.stored(:local, "suitcases") == saved
+  expect tab.stored(:local, "histories") is none and tab.count(css(".penciled")) == 1
+
+  tab.click("Toss the suitcase")
+  expect day(tab) == 40 and tab.count(css(".sketch, .penciled")) == 0
+  wait(10s)
+  expect day(tab) == 769 and scene(tab, ".traveler") == looked
+}
+
+test "a toss that leaves under the Parasol is in shadow, both looking ahead and in flight" {
+  tab = open_tab("/?toss=comb_0_0_35_0_500_183")
+  for is_tossed in [false, true] {
+    if is_tossed { tab.click("Toss the suitcase") }
+    expect day(tab) == 183 and text_of(tab, ".light-now") == "In shadow, no push"
+    for when in 184..=229 {
+      slide_to(tab, when)
+      expect text_of(tab, ".light-now") == if when < 229 { "In shadow, no push" } else { "Sailing" }
+    }
+
+    slide_to(tab, 683)
+    expect text_of(tab, ".light-now") == "Folded, no push"
+  }
+}
+
+test "the look stops at the line's end, and stays as far ahead until another parcel is picked" {
+  tab = open_tab("/?toss=sun_hat_2200_150_-40_50_1095_100")
+
+  // This moves the test to Chromium, whose slider would drop a day that was set before its limits.
+  _ = tab.bounding_box("Day of the voyage")
+  expect slider(tab) == "100 100 802"
+  slide_to(tab, 802)
+  expect place_of(tab, ".sketch") == place_of(tab, ".pin.scorched")
+  enter(tab, "Leaves day", "800")
+  expect day(tab) == 1095 and slider(tab) == "800 1095 1095"
+  enter(tab, "Leaves day", "100")
+  expect day(tab) == 802 and slider(tab) == "100 802 802"
+  pick(tab, "Mercury")
+  expect day(tab) == 802
+  pick(tab, "Mars")
+  expect day(tab) == 0 and slider(tab) == "0 0 1460"
+  pick(tab, "Mercury")
+  expect day(tab) == 100 and slider(tab) == "100 100 802"
+}
+
+test "the look survives a toss, and goes back to the leaving day with a link or a reload" {
+  address = "/?toss=marmalade_500_30_35_20_600_40"
+  tab = open_tab(address)
+  slide_to(tab, 340)
+  toss_and_skip(tab)
+  slide_to(tab, 100)
+  expect slider(tab) == "40 100 1460" and tab.count(css(".sketch")) == 0
+  enter(tab, "Tilt", "34")
+  expect day(tab) == 340
+  if each(true, false) { tab.reload() } else { tab.visit(address) }
+  expect day(tab) == 40 and tab.is_visible("At the station")
+}
+
+test "after a toss, looking leaves its papers alone, and Play and Skip go back to it" {
+  tab = open_tab("/?toss=marmalade_500_30_35_20_600_40")
+  toss_and_skip(tab)
+  papers = ".entry, .postmark, .stamp small, tbody td, .remark"
+  (before, earned) = (text_of(tab, papers), tab.stored(:local, "histories"))
+  enter(tab, "Leaves day", "300")
+  slide_to(tab, 769)
+  expect text_of(tab, papers) == before and tab.stored(:local, "histories") == earned
+  expect text_of(tab, ".gauge b") == "last toss | last toss"
+  expect tab.count(css(".gauge circle, .fireworks, .traveler")) == 0
+
+  (button, expected) = each(("Play", "40 40 1460"), ("Skip to the end", "40 769 1460"))
+  tab.click(button)
+  expect slider(tab) == expected and tab.count(css(".traveler")) == 1
+  expect settings(tab) == "500 30 35 20 600 300"
 }
