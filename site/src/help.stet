@@ -51,8 +51,12 @@ view Handbook() {
       </li>
       <li><b>"Mind the dark. "</b>"A folded sail gets no push, and nor does one in a shadow."</li>
       <li>
-        <b>"Get the timing right. "</b>
-        "The pencil line shows where you'll go, but not who'll be there. If you arrive ahead or behind, move both of the timer's ends together."
+        <b>"Find a launch window. "</b>
+        "Slide the day under the chart to look ahead along the pencil line, until the pencil suitcase is on the green orbit. Then slide “Leaves day” until the world comes to it. Only a toss can tell whether you'll be gentle enough."
+      </li>
+      <li>
+        <b>"Watch the calendar. "</b>
+        "The timer counts from the toss, but leaving later doesn't move the last day or the day for gold. If you arrive a little ahead or behind, you can also move both ends of the timer together."
       </li>
       <li>
         <b>"Arrive gently. "</b>

@@ -44,3 +44,9 @@ test "T brings the chart into view, as the button does" {
   tab.press("t")
   expect -1.0 < tab.bounding_box(css(".chart")).y < 100.0
 }
+
+test "the handbook says how to find a launch window" {
+  tab = open_tab("/")
+  tab.click("How to play")
+  expect tab.has_text(css("dialog"), "Then slide “Leaves day” until the world comes to it.")
+}

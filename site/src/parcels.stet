@@ -19,7 +19,7 @@ pub table Parcel | world: World   | contents: Str             | recipient: Str  
 pub Parcel is Json
 
 pub table brief(parcel: Parcel) -> Str {
-  :marmalade => "A forward tilt winds the orbit outward. Change when it folds until the pencil line rests on the green orbit, and then toss."
+  :marmalade => "A forward tilt winds the orbit outward. Change when it folds until the pencil line rests on the green orbit. Then look ahead with the slider under the chart, and leave on a day that brings Mars to you."
   :ice       => "Light can't pull, but it can brake. Tilt the sail back, and the sun's gravity does the rest."
   :sun_hat   => "Mercury is small and quick, and a long way down. Fold too late and the hat is toast."
   :glove     => "The office shares your orbit, on the far side of the sun. A lower orbit is quicker, and a higher one falls behind."
