@@ -22,6 +22,11 @@ claim before courier.record(ended) {
   any Desk.make returned some(given) { identical(given, ended) }
 }
 
+// Only setting or tossing the suitcase saves its settings, and looking ahead never does.
+claim before courier.keep_settings(_, _) {
+  any Desk.make(_, move, _) returned _ { move is :adopt(_) | :toss }
+}
+
 // Nor can a handler make a move by some other way, and drop what's given back.
 claim never uses Desk.make except [courier.make]
 

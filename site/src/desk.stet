@@ -89,6 +89,11 @@ pub fn Desk.make(edit self, move: Move, history: History) -> Frozen<Voyage>? {
   claim if not was_in_flight and move is :adopt(chosen) { @plan(history) == chosen }
   claim if not was_in_flight and move is :toss { @voyage?.plan == old @plan(history) }
 
+  // A toss plays from its leaving day, however far ahead the look was.
+  claim if not was_in_flight and move is :toss and @playback is some(playback) {
+    playback.day() == old @plan(history).leaves
+  }
+
   // No move changes how another parcel's suitcase is set, and playback doesn't change this one's.
   claim every other: Parcel {
     other == @parcel or @drafts.get(other) == old @drafts.get(other)

@@ -30,7 +30,7 @@ pub fn Chart.mishap_at(self, position: Vector) -> Mishap? {
 // Returns an entry for each day from the leaving day, until the chart's last day or a mishap. So an
 // entry's index is the days that have `elapsed` since the toss, which is what the timer counts.
 pub fn fly(plan: Plan, chart: Chart) -> List<Entry> {
-  require plan.leaves <= chart.last_day
+  proved require plan.leaves <= chart.last_day
 
   claim every elapsed, entry in result { obeys_sunlight(entry, elapsed, plan, chart.sky) }
   claim is_flight(result, plan, chart) and is_finished(result, plan, chart)

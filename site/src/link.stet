@@ -62,13 +62,18 @@ pub proof fn reads_back(parcel: Parcel, plan: Plan) {
   to_heading = "{to_speed}_{plan.heading}"
   to_tilt = "{to_heading}_{plan.tilt}"
   to_opens = "{to_tilt}_{plan.opens}"
-  prove encode(parcel, plan) == "{to_opens}_{plan.folds}"
+  route = "{to_opens}_{plan.folds}"
+  prove encode(parcel, plan) == if plan.leaves == 0 { route } else { "{route}_{plan.leaves}" }
+  last_number_reads_back(route, plan.leaves)
   last_number_reads_back(to_opens, plan.folds)
   last_number_reads_back(to_tilt, plan.opens)
   last_number_reads_back(to_heading, plan.tilt)
   last_number_reads_back(to_speed, plan.heading)
   last_number_reads_back(parcel.name, plan.speed)
   prove Parcel.from_name(parcel.name) == parcel
+
+  // No name ends in a number, so five numbers are never taken for six.
+  prove last_number(parcel.name) is none
 }
 
 proof fn last_number_reads_back(start: Str, number: Int) {

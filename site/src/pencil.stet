@@ -38,9 +38,9 @@ pub fn Pencil.days_to(self, day: Int) -> Size {
 
 // On every day of a toss, the look has the same day, place, velocity and light, to the last bit.
 pub proof fn look_matches_toss(parcel: Parcel, plan: Plan, days_ahead: Size) {
-  spec toss = Voyage(parcel, plan)
-  spec look = Pencil(parcel, plan).look(days_ahead)
-  claim if plan.leaves + days_ahead <= toss.last_day() {
-    look.day == plan.leaves + days_ahead and identical(look.entry, toss.entry_on(look.day))
+  claim if Voyage.new(parcel, plan) returns toss {
+    look = Pencil(parcel, plan).look(days_ahead)
+    plan.leaves + days_ahead > toss.last_day()
+      or (look.day == plan.leaves + days_ahead and identical(look.entry, toss.entry_on(look.day)))
   }
 }

@@ -64,7 +64,7 @@ pub fn Playback.seek(edit self, day: Int) {
 }
 
 fn Playback.move_to(edit self, ticks: Int) {
-  @ticks = min(ticks, @last_day * ticks_a_day)
+  @ticks = ticks.clamp(@first_day * ticks_a_day, @last_day * ticks_a_day)
   if @is_at_end() { @recorded = @label }
 }
 
