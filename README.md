@@ -39,12 +39,16 @@ A toss earns a gold stamp if it's both close and gentle on any day up to and inc
 | Rule | Proved | Only tested |
 |-|-|-|
 | Sunlight never pulls the sail toward the sun. | On every day of every flight, an open sail in the light is pushed away from the sun, wherever it is from 0.01 to 100 AU. Rounding is counted. | That flights stay within those distances, and how strong the push is. |
-| A folded or shadowed sail gets no push. | The push is exactly zero before the opening day, from the folding day on, and on any day that the sail is found in a shadow. Each day's motion is a coast plus those pushes. | Finding the shadows, that they match the ones drawn, and that a coast follows the sun's gravity. |
+| A folded or shadowed sail gets no push. | The push is exactly zero until the timer opens the sail, from the day that it folds it, and on any day that the sail is found in a shadow. Each day's motion is a coast plus those pushes. | Finding the shadows, that they match the ones drawn, and that a coast follows the sun's gravity. |
 | One tilt spirals outward, and the other drops sunward. | Within those distances, the push leans anticlockwise at every positive tilt, and clockwise at every negative one. | That orbits stay anticlockwise. At all 161 tilts, that the spiral has the rate that theory gives, and that each lap is wider or tighter than the last. |
-| A toss flies its whole plan. | Its log starts from the plan's throw, has the plan's tilt throughout, and skips no day. It stops at a delivery, the first mishap or the parcel's last day, and no sooner. | Turning the throw into a velocity, and finding a mishap. |
+| A toss flies its whole plan. | Its log starts from the plan's throw on the leaving day, has the plan's tilt throughout, and skips no day. It stops at a delivery, the first mishap or the parcel's last day, and no sooner. | Turning the throw into a velocity, and finding a mishap. |
+| Nothing before the leaving day counts. | A toss's log has no earlier day, so there's no push then. Its closest approach and its arrival are on the leaving day or later. Playback starts on that day, and its clock is never before it. | That the throw starts from the station's place and velocity on that day, and that the slider and the gauges begin there. |
+| A toss that leaves on day 0 flies as it always has. | Nothing. | That two voyages for each parcel are the same to the last bit as before a toss could wait, and that old links and saves open. |
+| Looking ahead shows just what a toss would. | On every day of any toss, a look that far ahead has the same calendar day, place, velocity and light, to the last bit. Only a mishap or the parcel's last day ends the pencil line, and a look beyond that shows its end. | That the chart draws the look, with the worlds, shadows and ring on its day, and shows no distance, speed or verdict. |
+| Looking ahead changes nothing else. | A look changes nothing on the desk but how far ahead it is, and gives nothing back to be recorded. `courier.keep_settings` is only called after setting or tossing the suitcase. No other move changes how far ahead it is, except that another parcel puts it back to 0. | That the slider looks while the pencil line is showing, and that a link or a reload puts it back to 0. |
 | Delivery needs a close pass and a gentle speed. | A parcel is delivered if, and only if, both readings are within their limits on one day of its flight. The label has the readings for the days that it names, and no day's was closer. Rounding a figure for the label never takes it across its limit. | Where the worlds are, measuring the distance and the speed, and printing them. |
 | The arrival day is the handover, or a miss's closest approach. | The handover is the first close and gentle day that either is the express day or isn't followed at once by a nearer one, so it's in the first good pass. Of two equally close days, the label has the earlier. | That the page shows that day. |
-| The wait never costs a gold stamp. | A toss is "Express" if, and only if, it's both close and gentle on some day up to and including its express day. Its handover is then by that day. | That the page shows that postmark and that stamp. |
+| The recipient's wait never costs a gold stamp. | A toss is "Express" if, and only if, it's both close and gentle on some day up to and including its express day. Its handover is then by that day. | That the page shows that postmark and that stamp. |
 | Playback speed never changes the arrival day. | A toss is worked out before it's played. Whatever frames, speeds and rewinds follow, any label that's recorded is the one that was worked out. | How fast the clock runs, and that the page shows that label and draws that voyage. |
 | The settings are locked in flight. | Until a flight ends, the suitcase is set as it was tossed, whatever move is made and whatever another tab saves. A new plan or a second toss changes nothing then, and is taken at any other time. | That the controls show those settings, and are disabled. |
 | A toss is recorded just once. | The `Desk` gives each toss back once, on the move that ends its flight, and never for a replay. `courier.record` is only given what the desk has given back. | What `record` saves, that `courier.make` records what it's given, and only once, and that no handler replaces the desk. |
@@ -56,16 +60,17 @@ The proofs are about calls that return, and don't rule out a panic. Those about 
 
 The physics is tested against site/src/reference.tests, a separate and finer integration with its own constants, orbits and shadows.
 
-- For every parcel, two whole voyages have the reference's verdict and arrival day, and each day's readings are within 50,000 km and 30 m/s of it. There the reference is told which days are lit.
-- Generated plans are compared with it a day at a time, shadows included.
+- For every parcel, two whole voyages that leave on day 0 have the reference's verdict and arrival day, and each day's readings are within 50,000 km and 30 m/s of it. So do five that leave later, for Mars, Venus and the comet. There the reference is told which days are lit.
+- Generated plans, with any leaving day, are compared with it a day at a time, shadows included.
 - Small errors do add up over many laps near the sun. In a one-off run of 400 random plans for each parcel, readings differed by up to 300,000 km for Mercury, and by 5 million km for a flight for Ceres that came within 0.25 AU of the sun.
 
-Tests also show that every gold stamp can be won, and that the clerk's tips deliver every parcel from four different starts. Page tests play every parcel through to its label, logbook and stamp, and read back the gauges and the places of things on the chart.
+Tests also show that every gold stamp can be won, and that the clerk's tips deliver every parcel from five different starts. Page tests play every parcel through to its label, logbook and stamp, and read back the gauges and the places of things on the chart.
 
 ## What the brief left open
 
 - The solar system is flat, and only the sun has gravity. The planets go in circles at their real distances, but are drawn far larger than life, and their shadows are as large as they look. Nothing collides.
 - Every toss has the same calendar, so the sky on a given day is always the same.
+- Lost Property keeps pace with the station, so waiting can't bring it any nearer.
 - The flight goes in steps of one day, and light, distance and speed are read once a day. Those are rules of the game, so that friends' links keep their flights. A sail can gain or lose up to half a day's push at a shadow's edge, and nothing counts that happens between two readings.
 - The tilt goes up to 80° either way. Facing the sun, the sail feels 6% of the sun's pull. Some of the push is always outward, so at a slight backward tilt the suitcase swings wide before it winds in.
 - A parcel is handed over when its first close and gentle pass stops drawing nearer, or is about to get too fast. A wait that has begun by the express day ends on that day at the latest, so it never costs a gold stamp. The voyage ends at the handover, and the sail may still be open.
@@ -75,6 +80,7 @@ Tests also show that every gold stamp can be won, and that the clerk's tips deli
 - Picking up another parcel finishes and records a toss that's in flight. A toss that's cut off by a reload is dropped, but its settings are kept.
 - Only recording a finished toss changes the stamps and logbooks, and changing the settings never does. Saved rows and stamps aren't judged again, so one from before the wait ended on the express day may say "Delivered" for a plan that would now earn gold. Tossing it again adds a new row.
 - The page opens with the parcel whose suitcase was last set or tossed. Open tabs each have their own settings, and the latest for each parcel are the ones that are kept. A link replaces its parcel's.
+- A tab that's still running a version from before the leaving day drops the saved leaving days when it saves.
 - If the saved stamps and logbooks can't be read, the page says so and starts afresh. The next toss moves the old text to "histories.unread" in the browser's storage.
 - Saves are in the browser's local storage, which has two limits. If two windows end a flight within a few milliseconds of each other, one toss can be lost. A browser that's killed can lose its last minute of saves.
 
@@ -82,7 +88,7 @@ Tests also show that every gold stamp can be won, and that the clerk's tips deli
 
 Everything is in site/src, with each file's tests and styles beside it.
 
-- **Rules,** with no vars or views: `sail`, `orbit`, `worlds` and `shadows` are the physics. `flight` flies a `plan`, `delivery` judges it, and `voyage` joins the two for one of the `parcels`. Then come `playback`, `history`, `advice` and `link`, and `desk` has the rules for the player's moves.
+- **Rules,** with no vars or views: `sail`, `orbit`, `worlds` and `shadows` are the physics. `flight` flies a `plan`, `delivery` judges it, and `voyage` joins the two for one of the `parcels`. `pencil` flies one without judging it, for looking ahead. Then come `playback`, `history`, `advice` and `link`, and `desk` has the rules for the player's moves.
 - **State:** `courier` holds the desk and saves the histories, and `shelf` saves the settings.
 - **Views:** `app` lays out the `stamps`, the `planner`, the `stage`, the `travel_label`, the clerk's `note`, the `gauges` and the `logbook`.
 
