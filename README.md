@@ -32,7 +32,15 @@ A toss earns a gold stamp if it's both close and gentle on any day up to and inc
 - While the pencil line is showing, the day slider looks ahead, from the leaving day to the line's end. The calendar, the worlds, the shadows and the green ring go to that day, and a pencil suitcase shows where a toss would be, and whether it would be folded, in shadow or sailing.
 - Looking gives no distance, speed or verdict, and goes straight on past a delivery. It never changes a setting, label, stamp or logbook.
 - As the settings change, the look stays the same number of days after the toss. While the line is too short for that, its end is shown. That number survives a toss, and goes back to 0 with another parcel, a link or a reload.
+- On a phone, the day slider is at least 200 px long, and the playback speeds go under it to make room.
 - A toss always plays from its leaving day. The slider then winds through that toss, until setting the suitcase brings the pencil line back. Play and Skip always go to the last toss.
+
+### Kilometers or miles
+
+- The switch beside "How to play" writes the label and its limits, the gauges, the logbook and the clerk's remarks in kilometers or in miles. It starts on kilometers, and can be flipped at any time. It changes nothing else, and the throw's strength is always in m/s.
+- A mile is 1.609344 km. A distance has one decimal, as in "3.6 million mi", and a speed is in whole tens, as in "5,340 mph". The clerk's distances are to the nearest million.
+- The limits aren't round numbers of miles, so they're rounded down. Readings are rounded up, as they are in kilometers, except that one within its limit is never written as over it. Mars allows 9.32 million miles, which is written as 9.3. So 9.31 is written as 9.3 too, and 9.33 as 9.4.
+- One choice covers all six parcels and every open tab, and the browser keeps it. A link neither carries it nor changes it.
 
 ## The rules, and what's proved
 
