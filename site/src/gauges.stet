@@ -20,14 +20,14 @@ pub view Gauges() {
     <section class="panel gauges" aria-label="Gauges">
       <Gauge
         title="Distance"
-        figure={@now.map(it => wording.distance(it.km))}
+        figure={@now.map(it => wording.distance(it.km, @terms, :kilometers))}
         values={@distances}
         limit={@terms.km}
         leaves={voyage.plan.leaves}
       />
       <Gauge
         title="Relative speed"
-        figure={@now.map(it => wording.speed(it.mps))}
+        figure={@now.map(it => wording.speed(it.mps, @terms, :kilometers))}
         values={@speeds}
         limit={@terms.mps}
         leaves={voyage.plan.leaves}

@@ -15,14 +15,16 @@ pub view TravelLabel() {
     <dl>
       <Line
         title="Closest approach"
-        limit="at most {wording.distance(@terms.km)}"
-        entry={@label.map(it => "{wording.distance(it.closest.km)}, day {it.closest_day}")}
+        limit="at most {wording.distance(@terms.km, @terms, :kilometers)}"
+        entry={@label.map(
+          it => "{wording.distance(it.closest.km, @terms, :kilometers)}, day {it.closest_day}"
+        )}
         is_met={@label.map(it => @terms.is_close(it.closest))}
       />
       <Line
         title="Speed of arrival"
-        limit="at most {wording.speed(@terms.mps)}"
-        entry={@label.map(it => wording.speed(it.arrival.mps))}
+        limit="at most {wording.speed(@terms.mps, @terms, :kilometers)}"
+        entry={@label.map(it => wording.speed(it.arrival.mps, @terms, :kilometers))}
         is_met={@label.map(it => @terms.is_gentle(it.arrival))}
       />
       <Line
