@@ -29,6 +29,9 @@ html { background: var(--night); }
   :is(.controls, .papers, .log) :is(button, input, select) { scroll-margin-top: 58dvh; }
 }
 
+.segmented { background: #1f2850; }
+.segmented [aria-pressed="true"] { background: var(--cream); color: var(--night); }
+
 .panel { --background: var(--panel); --card: var(--panel); display: grid; gap: 8px; padding: 12px 16px 14px; border: 1px solid #2b3565; border-radius: 12px; background: var(--panel); }
 .panel h2 { margin: 0; color: var(--sunlight); font: italic 700 17px var(--font-heading); letter-spacing: 0; }
 .panel p { margin: 0; line-height: 1.4; }

@@ -13,10 +13,12 @@ import ./shelf
 import ./stage { Stage }
 import ./stamps { Stamps }
 import ./travel_label { TravelLabel }
+import ./unit_switch { UnitSwitch }
 
-// Only recording a finished toss changes the stamps and logbooks. Nothing else saves but the shelf,
-// which can't reach them, and `record` is only given a voyage that the desk has given back.
-claim never uses Storage.set except [courier.record, shelf.change]
+// Only recording a finished toss changes the stamps and logbooks. Nothing else saves but the shelf
+// and the switch, which can't reach them, and `record` is only given a voyage that the desk has
+// given back.
+claim never uses Storage.set except [courier.record, shelf.change, unit_switch.choose]
 
 claim before courier.record(ended) {
   any Desk.make returned some(given) { identical(given, ended) }
@@ -51,7 +53,7 @@ view Page() {
       <tabs.Panel id="parcels" class="desk">
         <div class="controls">
           <Planner/>
-          <div class="extras"><HelpButton/><ShareButton/></div>
+          <div class="extras"><UnitSwitch/><HelpButton/><ShareButton/></div>
         </div>
         <div class="stage" id="stage"><Stage/></div>
         <div class="papers"><TravelLabel/><Note/><Gauges/></div>

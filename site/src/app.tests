@@ -69,12 +69,15 @@ test "on an upright phone, the chart stays in sight above the control that's in 
   expect chart.y >= 0.0 and chart.y + chart.height < button.y < 760.0
 }
 
-test "the chart and the toss button fit in 1280 by 800" {
+test "the chart, the toss button and the switch fit in 1280 by 800" {
   tab = open_tab("/")
   tab.resize(1280, 800)
-  for box in [tab.bounding_box(css(".stage")), tab.bounding_box("Toss the suitcase")] {
+  (switch, help) = (tab.bounding_box(css(".extras .segmented")), tab.bounding_box("How to play"))
+  for box in [tab.bounding_box(css(".stage")), tab.bounding_box("Toss the suitcase"), switch] {
     expect box.y >= 0.0 and box.y + box.height <= 800.0
   }
+
+  expect (help.y - switch.y).abs() < 2.0 and 0.0 <= help.x - (switch.x + switch.width) < 10.0
 }
 
 test "on a phone, the chart stays in sight while the leaving day slides" {

@@ -2,6 +2,7 @@
 import ./courier
 import ./drawing { coordinates }
 import ./parcels
+import ./unit_switch
 import ./vector { Vector }
 import ./wording
 
@@ -10,6 +11,7 @@ const height = 48.0
 
 pub view Gauges() {
   live terms = parcels.terms(courier.parcel)
+  live unit = unit_switch.chosen
   live distances: List<Size> =
     courier.voyage.map(it => it.readings.map(reading => reading.km)) else []
   live speeds: List<Size> =
@@ -20,14 +22,14 @@ pub view Gauges() {
     <section class="panel gauges" aria-label="Gauges">
       <Gauge
         title="Distance"
-        figure={@now.map(it => wording.distance(it.km, @terms, :kilometers))}
+        figure={@now.map(it => wording.distance(it.km, @terms, @unit))}
         values={@distances}
         limit={@terms.km}
         leaves={voyage.plan.leaves}
       />
       <Gauge
         title="Relative speed"
-        figure={@now.map(it => wording.speed(it.mps, @terms, :kilometers))}
+        figure={@now.map(it => wording.speed(it.mps, @terms, @unit))}
         values={@speeds}
         limit={@terms.mps}
         leaves={voyage.plan.leaves}

@@ -4,10 +4,12 @@ import extra/data_table { column }
 import ./courier
 import ./history { Toss, tosses_kept }
 import ./parcels
+import ./unit_switch
 import ./wording
 
 pub view Logbook() {
   live terms = parcels.terms(courier.parcel)
+  live unit = unit_switch.chosen
   live columns = [
     column("number", "Toss"),
     column("outcome", "Postmark"),
@@ -44,8 +46,8 @@ pub view Logbook() {
           "plan.leaves" => "day {toss.plan.leaves}"
           "plan.tilt" => "{toss.plan.tilt}°"
           "plan.opens" => "{toss.plan.opens} to {toss.plan.folds} days"
-          "label.closest.km" => "{wording.distance(toss.label.closest.km, @terms, :kilometers)}"
-          "label.arrival.mps" => "{wording.speed(toss.label.arrival.mps, @terms, :kilometers)}"
+          "label.closest.km" => "{wording.distance(toss.label.closest.km, @terms, @unit)}"
+          "label.arrival.mps" => "{wording.speed(toss.label.arrival.mps, @terms, @unit)}"
           "label.arrival_day" => "{toss.label.arrival_day}"
           else => <ReuseButton toss={toss}/>
         }

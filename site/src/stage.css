@@ -16,8 +16,7 @@
 .transport { display: flex; flex-wrap: wrap; align-items: center; justify-content: center; gap: 8px; margin-top: 12px; }
 .transport input { flex: 1 1 40px; width: 40px; }
 .speeds { display: flex; align-items: center; gap: 8px; color: var(--faint); }
-.transport .icon, .segmented { background: #1f2850; }
-.segmented [aria-pressed="true"] { background: var(--cream); color: var(--night); }
+.transport .icon { background: #1f2850; }
 
 @media (max-width: 740px) {
   .chart > svg { width: min(86%, max(40dvh, 260px)); }

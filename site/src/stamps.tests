@@ -92,6 +92,19 @@ test "stamps, rows and settings that were saved without a leaving day all leave 
   expect settings(tab) == "2200 150 -40 50 530"
 }
 
+test "saves from before the switch open in kilometers with no warning, and can be read in miles" {
+  tab = open_tab("/")
+  tab.store(:local, "histories", old_histories)
+  tab.store(:local, "suitcases", old_suitcases.replace("600}", "600,\"leaves\":40}"))
+  tab.reload()
+  expect settings(tab) == "500 30 35 20 600 40" and tab.count(css(".warning, .toast")) == 0
+  pick(tab, "Mercury")
+  figures = ".stamp.express small, tbody td:nth-child(7), tbody td:nth-child(8)"
+  expect text_of(tab, figures) == "★ Day 542 | 2.2 million km | 1.12 km/s"
+  tab.click("miles")
+  expect text_of(tab, figures) == "★ Day 542 | 1.4 million mi | 2,490 mph"
+}
+
 test "a stamp keeps the earliest day of the calendar, and not the shortest flight" {
   tab = open_tab("/")
   for plan in [to_mars, "500 30 35 20 600 40"] {

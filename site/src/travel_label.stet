@@ -1,11 +1,13 @@
 // The label on the suitcase, which is filled in when a voyage ends.
 import ./courier
 import ./parcels
+import ./unit_switch
 import ./wording
 
 pub view TravelLabel() {
   live parcel = courier.parcel
   live terms = parcels.terms(@parcel)
+  live unit = unit_switch.chosen
   live label = courier.label
 
   <section class="travel-label" aria-label="Travel label">
@@ -15,16 +17,16 @@ pub view TravelLabel() {
     <dl>
       <Line
         title="Closest approach"
-        limit="at most {wording.distance(@terms.km, @terms, :kilometers)}"
+        limit="at most {wording.distance(@terms.km, @terms, @unit)}"
         entry={@label.map(
-          it => "{wording.distance(it.closest.km, @terms, :kilometers)}, day {it.closest_day}"
+          it => "{wording.distance(it.closest.km, @terms, @unit)}, day {it.closest_day}"
         )}
         is_met={@label.map(it => @terms.is_close(it.closest))}
       />
       <Line
         title="Speed of arrival"
-        limit="at most {wording.speed(@terms.mps, @terms, :kilometers)}"
-        entry={@label.map(it => wording.speed(it.arrival.mps, @terms, :kilometers))}
+        limit="at most {wording.speed(@terms.mps, @terms, @unit)}"
+        entry={@label.map(it => wording.speed(it.arrival.mps, @terms, @unit))}
         is_met={@label.map(it => @terms.is_gentle(it.arrival))}
       />
       <Line
