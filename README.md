@@ -32,7 +32,7 @@ A toss earns a gold stamp if it's both close and gentle on any day up to and inc
 - While the pencil line is showing, the day slider looks ahead, from the leaving day to the line's end. The calendar, the worlds, the shadows and the green ring go to that day, and a pencil suitcase shows where a toss would be, and whether it would be folded, in shadow or sailing.
 - Looking gives no distance, speed or verdict, and goes straight on past a delivery. It never changes a setting, label, stamp or logbook.
 - As the settings change, the look stays the same number of days after the toss. While the line is too short for that, its end is shown. That number survives a toss, and goes back to 0 with another parcel, a link or a reload.
-- On a phone, the day slider is at least 200 px long, and the playback speeds go under it to make room.
+- On an upright phone, the day slider is at least 200 px long, and the playback speeds go under it to make room.
 - A toss always plays from its leaving day. The slider then winds through that toss, until setting the suitcase brings the pencil line back. Play and Skip always go to the last toss.
 
 ### Kilometers or miles

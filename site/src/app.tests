@@ -1,6 +1,6 @@
-import test_tabs { css, open_tab }
+import test_tabs { BrowserTab, css, open_blank_tab, open_tab }
 
-import ./helpers { is_at, pick, place_of, read_point, toss_and_skip }
+import ./helpers { is_at, pick, place_of, read_point, set_plan, text_of, toss_and_skip }
 
 with test_tabs
 
@@ -80,10 +80,19 @@ test "the chart, the toss button and the switch fit in 1280 by 800" {
   expect (help.y - switch.y).abs() < 2.0 and 0.0 <= help.x - (switch.x + switch.width) < 10.0
 }
 
-test "on a phone, the chart stays in sight while the leaving day slides" {
-  (width, height) = each((390, 760), (375, 553))
-  tab = open_tab("/")
+// A touch screen has larger buttons.
+fn open_phone(width: Int, height: Int, has_touch: Bool) -> BrowserTab {
+  tab = open_blank_tab()
+  if has_touch { tab.add_touch_screen() }
+  tab.visit("/")
   tab.resize(width, height)
+  tab
+}
+
+test "on a phone, the chart stays in sight while the leaving day slides" {
+  set_time_limit(120s)
+  (width, height) = each((390, 760), (375, 553), (390, 540))
+  tab = open_phone(width, height, each(false, true))
   tab.click("Both later")
   tab.focus("Leaves day slider")
   tab.press("right")
@@ -91,4 +100,31 @@ test "on a phone, the chart stays in sight while the leaving day slides" {
   expect tab.value("Leaves day") == "1"
   expect chart.y >= 0.0 and chart.y + chart.height < slider.y
   expect slider.y + slider.height <= F64(height)
+
+  // Nor do the controls that are pinned under the chart cover the slider.
+  stage = tab.bounding_box(css(".stage"))
+  expect stage.y + stage.height <= slider.y
+}
+
+test "on a phone, the day slider is 200 px long, and long figures in miles aren't cut off" {
+  set_time_limit(120s)
+  tab = open_phone(390, 800, each(false, true))
+  tab.click("miles")
+  pick(tab, "Lost Property")
+  set_plan(tab, "300 0 0 0 0")
+  expect tab.bounding_box("Day of the voyage").width >= 200.0
+  toss_and_skip(tab)
+  expect tab.bounding_box("Day of the voyage").width >= 200.0
+  expect text_of(tab, ".entry, .postmark")
+    == "164.7 million mi, day 1825 | 118,080 mph | Not delivered | Too far"
+  for part in [
+    "html",
+    "dd:nth-of-type(1)",
+    "dd:nth-of-type(2)",
+    ".gauges",
+    "tbody td:nth-child(7)",
+    "tbody td:nth-child(8)",
+  ] {
+    expect not tab.overflows_horizontally(css(part))
+  }
 }

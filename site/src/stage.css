@@ -23,5 +23,7 @@
   .calendar, .legend { font-size: 11px; }
   .calendar b { font-size: 16px; }
   .light-now { font-size: 14px; }
-  .transport { margin-top: 6px; }
+  .transport { row-gap: 2px; margin-top: 6px; }
+  /* Where that leaves no room for the speeds, they go on a row of their own. */
+  .transport input { flex-basis: 200px; }
 }
