@@ -18,6 +18,7 @@ hgroup p { margin: 0; color: var(--faint); font: italic 16px var(--font-heading)
 }
 .controls { grid-area: controls; }
 .extras { display: flex; flex-wrap: wrap; align-items: center; justify-content: center; gap: 4px; margin-top: 6px; }
+.extras :global(.ghost) { padding-inline: 6px; }
 .log { grid-area: log; }
 .stage { grid-area: stage; }
 .papers { grid-area: papers; display: grid; grid-template-columns: repeat(auto-fit, minmax(min(300px, 100%), 1fr)); align-items: start; gap: 12px; }

@@ -69,9 +69,17 @@ test "on an upright phone, the chart stays in sight above the control that's in 
   expect chart.y >= 0.0 and chart.y + chart.height < button.y < 760.0
 }
 
+// A touch screen has larger buttons.
+fn open_screen(width: Int, height: Int, has_touch: Bool) -> BrowserTab {
+  tab = open_blank_tab()
+  if has_touch { tab.add_touch_screen() }
+  tab.visit("/")
+  tab.resize(width, height)
+  tab
+}
+
 test "the chart, the toss button and the switch fit in 1280 by 800" {
-  tab = open_tab("/")
-  tab.resize(1280, 800)
+  tab = open_screen(1280, 800, each(false, true))
   (switch, help) = (tab.bounding_box(css(".extras .segmented")), tab.bounding_box("How to play"))
   for box in [tab.bounding_box(css(".stage")), tab.bounding_box("Toss the suitcase"), switch] {
     expect box.y >= 0.0 and box.y + box.height <= 800.0
@@ -80,19 +88,10 @@ test "the chart, the toss button and the switch fit in 1280 by 800" {
   expect (help.y - switch.y).abs() < 2.0 and 0.0 <= help.x - (switch.x + switch.width) < 10.0
 }
 
-// A touch screen has larger buttons.
-fn open_phone(width: Int, height: Int, has_touch: Bool) -> BrowserTab {
-  tab = open_blank_tab()
-  if has_touch { tab.add_touch_screen() }
-  tab.visit("/")
-  tab.resize(width, height)
-  tab
-}
-
 test "on a phone, the chart stays in sight while the leaving day slides" {
   set_time_limit(120s)
   (width, height) = each((390, 760), (375, 553), (390, 540))
-  tab = open_phone(width, height, each(false, true))
+  tab = open_screen(width, height, each(false, true))
   tab.click("Both later")
   tab.focus("Leaves day slider")
   tab.press("right")
@@ -108,7 +107,7 @@ test "on a phone, the chart stays in sight while the leaving day slides" {
 
 test "on a phone, the day slider is 200 px long, and long figures in miles aren't cut off" {
   set_time_limit(120s)
-  tab = open_phone(390, 800, each(false, true))
+  tab = open_screen(390, 800, each(false, true))
   tab.click("miles")
   pick(tab, "Lost Property")
   set_plan(tab, "300 0 0 0 0")

@@ -52,3 +52,8 @@ input[type="range"] { display: block; width: 100%; height: 22px; min-height: 0; 
 .span { font-size: 13px; white-space: nowrap; }
 
 .toss { height: 46px; font: 700 19px var(--font-heading); }
+
+/* A touch screen has taller buttons, and the row under the suitcase still has to fit in 800 px. */
+@media (min-width: 741px) and (pointer: coarse) {
+  .suitcase { gap: 6px; }
+}
