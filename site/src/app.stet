@@ -32,6 +32,9 @@ claim before courier.keep_settings(_, _) {
 // Nor can a handler make a move by some other way, and drop what's given back.
 claim never uses Desk.make except [courier.make]
 
+// Only the switch changes the units, so a link or another parcel can't.
+claim never uses unit_switch.choose except [UnitSwitch]
+
 // Every way of tossing brings the chart into view.
 claim never uses courier.toss except [planner.toss]
 

@@ -10,7 +10,10 @@ pub view Note() {
   <section class="note panel" tabindex="-1">
     <h2>"The clerk says"</h2>
     <p class="remark" role="status">
-      {courier.landed.map(it => wording.remark(it, unit_switch.chosen)) else parcels.brief(courier.parcel)}
+      {
+        courier.landed.map(it => wording.remark(it, unit_switch.chosen))
+          else parcels.brief(courier.parcel)
+      }
     </p>
     // A tip is about the plan that was tossed, so it goes once that has been changed.
     if courier.landed is some(voyage)

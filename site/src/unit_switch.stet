@@ -10,6 +10,9 @@ pub live chosen = @slot.value
 pub fn choose(unit: Unit) { @slot.set(unit) }
 
 pub view UnitSwitch() {
+  // Any move on the desk can lead to a save, so this rules those out too.
+  claim never uses Storage.set except [choose]
+
   <div class="segmented" role="group" aria-label="Units">
     for unit in Unit.all {
       <button class="small" aria-pressed={unit == @chosen} on.click={choose(unit)}>

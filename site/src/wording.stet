@@ -56,6 +56,24 @@ pub proof fn rounding_keeps_the_verdict(parcel: Parcel, reading: Reading, unit: 
     == (reading.mps > terms.mps)
 }
 
+// A figure in miles is less than a last digit from the truth. It's only under the truth when it
+// reads as the limit, and a printed limit never promises more than the real one allows.
+pub proof fn miles_are_true(parcel: Parcel, reading: Reading) {
+  spec terms = parcels.terms(parcel)
+  spec tenths = tenths_of_a_million(reading.km, terms, :miles)
+  spec tens = tens_of_mph(reading.mps, terms)
+
+  // Both sides are in millimeters, or millimeters an hour, of which a mile has 1,609,344.
+  spec extra_distance = tenths * 100_000 * 1_609_344 - reading.km * 1_000_000
+  spec extra_speed = tens * 10 * 1_609_344 - reading.mps * 1000 * 3600
+  claim -100_000 * 1_609_344 < extra_distance < 100_000 * 1_609_344
+  claim -10 * 1_609_344 < extra_speed < 10 * 1_609_344
+  claim extra_distance >= 0 or tenths == tenths_of_a_million(terms.km, terms, :miles)
+  claim extra_speed >= 0 or tens == tens_of_mph(terms.mps, terms)
+  claim if reading.km == terms.km { extra_distance <= 0 }
+  claim if reading.mps == terms.mps { extra_speed <= 0 }
+}
+
 pub fn remark(voyage: Voyage, unit: Unit) -> Text {
   parcel = voyage.parcel
   match voyage.outcome() {
