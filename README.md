@@ -54,13 +54,15 @@ A toss earns a gold stamp if it's both close and gentle on any day up to and inc
 | A toss that leaves on day 0 flies as it always has. | Nothing. | That two voyages for each parcel are the same to the last bit as before a toss could wait, and that old links and saves open. |
 | Looking ahead shows just what a toss would. | On every day of any toss, a look that far ahead has the same calendar day, place, velocity and light, to the last bit. Only a mishap or the parcel's last day ends the pencil line, and a look beyond that shows its end. | That the chart draws the look, with the worlds, shadows and ring on its day, and shows no distance, speed or verdict. |
 | Looking ahead changes nothing else. | A look changes nothing on the desk but how far ahead it is, and gives nothing back to be recorded. `courier.keep_settings` is only called after setting or tossing the suitcase. No other move changes how far ahead it is, except that another parcel puts it back to 0. | That the slider looks while the pencil line is showing, and that a link or a reload puts it back to 0. |
-| Delivery needs a close pass and a gentle speed. | A parcel is delivered if, and only if, both readings are within their limits on one day of its flight. The label has the readings for the days that it names, and no day's was closer. Rounding a figure for the label never takes it across its limit. | Where the worlds are, measuring the distance and the speed, and printing them. |
+| Delivery needs a close pass and a gentle speed. | A parcel is delivered if, and only if, both readings are within their limits on one day of its flight. The label has the readings for the days that it names, and no day's was closer. Rounding a figure for the label never takes it across its limit, in kilometers or in miles. | Where the worlds are, measuring the distance and the speed, and printing them. |
 | The arrival day is the handover, or a miss's closest approach. | The handover is the first close and gentle day that either is the express day or isn't followed at once by a nearer one, so it's in the first good pass. Of two equally close days, the label has the earlier. | That the page shows that day. |
 | The recipient's wait never costs a gold stamp. | A toss is "Express" if, and only if, it's both close and gentle on some day up to and including its express day. Its handover is then by that day. | That the page shows that postmark and that stamp. |
 | Playback speed never changes the arrival day. | A toss is worked out before it's played. Whatever frames, speeds and rewinds follow, any label that's recorded is the one that was worked out. | How fast the clock runs, and that the page shows that label and draws that voyage. |
 | The settings are locked in flight. | Until a flight ends, the suitcase is set as it was tossed, whatever move is made and whatever another tab saves. A new plan or a second toss changes nothing then, and is taken at any other time. | That the controls show those settings, and are disabled. |
 | A toss is recorded just once. | The `Desk` gives each toss back once, on the move that ends its flight, and never for a replay. `courier.record` is only given what the desk has given back. | What `record` saves, that `courier.make` records what it's given, and only once, and that no handler replaces the desk. |
-| Changing the settings never changes a stamp or a logbook. | A change of settings gives nothing back to be recorded. Only `courier.record` and `shelf.change` can save anything. The second is one line, in a module that can't name the histories' slot, and the change that it's handed can't save. | That the shelf saves under its own key, which is all that keeps it from the histories in the browser's storage, and that settings survive a reload. |
+| Changing the settings never changes a stamp or a logbook. | A change of settings gives nothing back to be recorded. Only `courier.record`, `shelf.change` and `unit_switch.choose` can save anything. The last two are one line each, in modules that can't name the histories' slot, and the change that the shelf is handed can't save. | That those two save under their own keys, which is all that keeps them from the histories in the browser's storage, and that settings survive a reload. |
+| The switch changes only how figures are written. | The switch saves only through `unit_switch.choose`, so it can't call the courier to set, toss or play anything. Nothing else calls `choose`, so a link doesn't. | That flights, stamps, settings and links are the same in either unit, that kilometers read as they did before, and that the choice is kept and old saves open. |
+| Miles are true to the last digit. | A reading in miles is less than 0.1 million mi or 10 mph from the exact conversion, and is only under it when it reads the same as its limit. A limit in miles is never more than the real one. | Printing the digits, that each view uses the chosen unit and its own parcel's limits, and the clerk's distances. |
 | A stamp is earned by a delivery, and kept. | Adding a toss puts it at the top of its own parcel's logbook, and leaves the other five alone. Only a delivery earns a stamp, and only an earlier delivery replaces it. | Saving the histories and reading them back, and drawing the stamps. |
 | A copied link opens its parcel with exactly the sender's settings. | The code for any parcel, with any settings in its calendar, reads back as just those. Any other code is refused. The first plans are in their calendars, and no control or tip takes a plan out of one. | Putting the code in an address and taking it out, and that each control is given its own parcel's calendar. Saved settings are taken on trust. Also that opening one records no toss and keeps what's been earned. |
 
@@ -83,7 +85,7 @@ Tests also show that every gold stamp can be won, and that the clerk's tips deli
 - The tilt goes up to 80° either way. Facing the sun, the sail feels 6% of the sun's pull. Some of the push is always outward, so at a slight backward tilt the suitcase swings wide before it winds in.
 - A parcel is handed over when its first close and gentle pass stops drawing nearer, or is about to get too fast. A wait that has begun by the express day ends on that day at the latest, so it never costs a gold stamp. The voyage ends at the handover, and the sail may still be open.
 - For a miss, the speed of arrival is the speed at the closest approach.
-- The label rounds up, so a miss never reads as if it had met the limit.
+- The label rounds up, so a miss never reads as if it had met the limit. "Kilometers or miles" has the one exception, which is for readings within a limit.
 - A suitcase is scorched within 0.2 AU of the sun, and lost beyond the chart's rim.
 - Picking up another parcel finishes and records a toss that's in flight. A toss that's cut off by a reload is dropped, but its settings are kept.
 - Only recording a finished toss changes the stamps and logbooks, and changing the settings never does. Saved rows and stamps aren't judged again, so one from before the wait ended on the express day may say "Delivered" for a plan that would now earn gold. Tossing it again adds a new row.
@@ -97,7 +99,7 @@ Tests also show that every gold stamp can be won, and that the clerk's tips deli
 Everything is in site/src, with each file's tests and styles beside it.
 
 - **Rules,** with no vars or views: `sail`, `orbit`, `worlds` and `shadows` are the physics. `flight` flies a `plan`, `delivery` judges it, and `voyage` joins the two for one of the `parcels`. `pencil` flies one without judging it, for looking ahead. Then come `playback`, `history`, `advice` and `link`, and `desk` has the rules for the player's moves.
-- **State:** `courier` holds the desk and saves the histories, and `shelf` saves the settings.
+- **State:** `courier` holds the desk and saves the histories, `shelf` saves the settings, and `unit_switch` draws the switch and saves its choice.
 - **Views:** `app` lays out the `stamps`, the `planner`, the `stage`, the `travel_label`, the clerk's `note`, the `gauges` and the `logbook`.
 
 It uses Stet's look, icons, tabs, range slider, dialog, toasts, shortcuts and data table. It leaves out extra/zoomable, because each chart is scaled to its whole route, and a zoomed view would lose the suitcase within a second. It leaves out tooltips, because all but the play and skip buttons have their words on them.
