@@ -44,29 +44,35 @@ A toss earns a gold stamp if it's both close and gentle on any day up to and inc
 
 ## The rules, and what's proved
 
-| Rule | Proved | Only tested |
-|-|-|-|
-| Sunlight never pulls the sail toward the sun. | On every day of every flight, an open sail in the light is pushed away from the sun, wherever it is from 0.01 to 100 AU. Rounding is counted. | That flights stay within those distances, and how strong the push is. |
-| A folded or shadowed sail gets no push. | The push is exactly zero until the timer opens the sail, from the day that it folds it, and on any day that the sail is found in a shadow. Each day's motion is a coast plus those pushes. | Finding the shadows, that they match the ones drawn, and that a coast follows the sun's gravity. |
-| One tilt spirals outward, and the other drops sunward. | Within those distances, the push leans anticlockwise at every positive tilt, and clockwise at every negative one. | That orbits stay anticlockwise. At all 161 tilts, that the spiral has the rate that theory gives, and that each lap is wider or tighter than the last. |
-| A toss flies its whole plan. | Its log starts from the plan's throw on the leaving day, has the plan's tilt throughout, and skips no day. It stops at a delivery, the first mishap or the parcel's last day, and no sooner. | Turning the throw into a velocity, and finding a mishap. |
-| Nothing before the leaving day counts. | A toss's log has no earlier day, so there's no push then. Its closest approach and its arrival are on the leaving day or later. Playback starts on that day, and its clock is never before it. | That the throw starts from the station's place and velocity on that day, and that the slider and the gauges begin there. |
-| A toss that leaves on day 0 flies as it always has. | Nothing. | That two voyages for each parcel are the same to the last bit as before a toss could wait, and that old links and saves open. |
-| Looking ahead shows just what a toss would. | On every day of any toss, a look that far ahead has the same calendar day, place, velocity and light, to the last bit. Only a mishap or the parcel's last day ends the pencil line, and a look beyond that shows its end. | That the chart draws the look, with the worlds, shadows and ring on its day, and shows no distance, speed or verdict. |
-| Looking ahead changes nothing else. | A look changes nothing on the desk but how far ahead it is, and gives nothing back to be recorded. `courier.keep_settings` is only called after setting or tossing the suitcase. No other move changes how far ahead it is, except that another parcel puts it back to 0. | That the slider looks while the pencil line is showing, and that a link or a reload puts it back to 0. |
-| Delivery needs a close pass and a gentle speed. | A parcel is delivered if, and only if, both readings are within their limits on one day of its flight. The label has the readings for the days that it names, and no day's was closer. Rounding a figure for the label never takes it across its limit, in kilometers or in miles. | Where the worlds are, measuring the distance and the speed, and printing them. |
-| The arrival day is the handover, or a miss's closest approach. | The handover is the first close and gentle day that either is the express day or isn't followed at once by a nearer one, so it's in the first good pass. Of two equally close days, the label has the earlier. | That the page shows that day. |
-| The recipient's wait never costs a gold stamp. | A toss is "Express" if, and only if, it's both close and gentle on some day up to and including its express day. Its handover is then by that day. | That the page shows that postmark and that stamp. |
-| Playback speed never changes the arrival day. | A toss is worked out before it's played. Whatever frames, speeds and rewinds follow, any label that's recorded is the one that was worked out. | How fast the clock runs, and that the page shows that label and draws that voyage. |
-| The settings are locked in flight. | Until a flight ends, the suitcase is set as it was tossed, whatever move is made and whatever another tab saves. A new plan or a second toss changes nothing then, and is taken at any other time. | That the controls show those settings, and are disabled. |
-| A toss is recorded just once. | The `Desk` gives each toss back once, on the move that ends its flight, and never for a replay. `courier.record` is only given what the desk has given back. | What `record` saves, that `courier.make` records what it's given, and only once, and that no handler replaces the desk. |
-| Changing the settings never changes a stamp or a logbook. | A change of settings gives nothing back to be recorded. Only `courier.record`, `shelf.change` and `unit_switch.choose` can save anything. The last two are one line each, in modules that can't name the histories' slot, and the change that the shelf is handed can't save. | That those two save under their own keys, which is all that keeps them from the histories in the browser's storage, and that settings survive a reload. |
-| The switch changes only how figures are written. | The switch saves only through `unit_switch.choose`, so it can't call the courier to set, toss or play anything. Nothing else calls `choose`, so a link doesn't. | That flights, stamps, settings and links are the same in either unit, that kilometers read as they did before, and that the choice is kept and old saves open. |
-| Miles are true to the last digit. | A reading in miles is less than 0.1 million mi or 10 mph from the exact conversion, and is only under it when it reads the same as its limit. A limit in miles is never more than the real one. | Printing the digits, that each view uses the chosen unit and its own parcel's limits, and the clerk's distances. |
-| A stamp is earned by a delivery, and kept. | Adding a toss puts it at the top of its own parcel's logbook, and leaves the other five alone. Only a delivery earns a stamp, and only an earlier delivery replaces it. | Saving the histories and reading them back, and drawing the stamps. |
-| A copied link opens its parcel with exactly the sender's settings. | The code for any parcel, with any settings in its calendar, reads back as just those. Any other code is refused. The first plans are in their calendars, and no control or tip takes a plan out of one. | Putting the code in an address and taking it out, and that each control is given its own parcel's calendar. Saved settings are taken on trust. Also that opening one records no toss and keeps what's been earned. |
+The proofs are about the rules behind the page. These three things are only tested, and every rule that depends on one shares that gap:
 
-The proofs are about calls that return, and don't rule out a panic. Those about what the page saves rest on Stet's experimental model of a page.
+- **The controls and the display.** That each control does its own job and no other, with the settings that are on show. That the chart, label, gauges, logbook and stamps show what was worked out.
+- **Saving.** That the settings, the stamps and logbooks, and the choice of units are saved apart from each other, and read back as they were.
+- **The physics.** Where the worlds and shadows are, the throw, the sun's gravity and the strength of the push. Measuring distance and speed, and finding that a suitcase is scorched or lost.
+
+| Rule | Proved | Also only tested |
+|-|-|-|
+| Sunlight never pulls the sail toward the sun. | On every day of every flight, an open sail in the light is pushed away from the sun, anywhere from 0.01 to 100 AU from it. | That flights stay within those distances. |
+| A folded or shadowed sail gets no push. | The push is exactly zero before the sail opens, from the day that it folds, and on any day that it's found to be in a shadow. Each day's motion is a coast plus the push. | That the shadows match the ones drawn. |
+| One tilt spirals outward, and the other drops sunward. | Within the same distances, every positive tilt leans the push anticlockwise, and every negative tilt leans it clockwise. | That orbits stay anticlockwise, and that each tilt winds the orbit out or in at the rate that theory gives. |
+| A toss flies its whole plan. | It starts from its throw, keeps its tilt and skips no day. It only stops when it's delivered, scorched or lost, or on the parcel's last day. | |
+| Nothing before the leaving day counts. | There's no push, closest approach or delivery before that day. Playback starts on it, and can't be wound back further. | That the throw starts from the station's place and velocity on that day. |
+| A toss that leaves on day 0 flies as it always has. | Nothing. | That two voyages for each parcel are exactly as they were before a toss could wait, and that old links and saves open. |
+| Looking ahead shows just what a toss would. | Given the same settings, a look and a toss have exactly the same place, velocity and light on every day of the toss. The pencil line runs to the parcel's last day, unless the suitcase would be scorched or lost. | That the look and the toss are given the same settings, and that a look shows no distance, speed or verdict. |
+| Looking ahead changes nothing else. | A look leaves the suitcase's settings and the last toss as they were, and records no toss. It stays the same number of days ahead until you look again or pick another parcel. | That a look saves nothing, and that a link or a reload puts it back to the leaving day. |
+| Delivery needs a close pass and a gentle speed. | A parcel is delivered if, and only if, it's both close and gentle on one day of its flight. The label has the readings for the days that it names, and no day of the flight was closer. Rounding never takes a figure across its limit, in either unit. | |
+| The arrival day is the handover, or a miss's closest approach. | From the first close and gentle day, the recipient waits while the next day is nearer and still gentle. A wait that reaches the express day ends there. Of two equally close days, the label has the earlier. | |
+| The recipient's wait never costs a gold stamp. | A toss is "Express" if, and only if, it's both close and gentle on some day up to and including its express day. It's then handed over by that day. | |
+| Playback speed never changes the arrival day. | A toss is worked out before it's played. No speed, pause or rewind changes its label. | How fast the clock runs. |
+| The settings are locked in flight. | Until a flight ends, the suitcase stays set as it was tossed, whatever you or another tab do. New settings or a second toss are ignored then, and accepted at any other time. | |
+| A toss is recorded just once. | A toss comes up for recording once, when its flight ends, and never for a replay. Nothing else is recorded as a toss. | That it's then written to the logbook, and only once. |
+| Changing the settings never changes a stamp or a logbook. | A change of settings records no toss. | That saving the settings leaves the saved stamps and logbooks alone. |
+| The switch changes only how figures are written. | Only the switch chooses the units, so opening a link doesn't. | That flipping it leaves flights, stamps, settings and links as they were, and that kilometers read as they did before. |
+| Miles are true to the last digit. | A figure in miles is less than 0.1 million mi or 10 mph from the exact conversion. It's only too low when it reads the same as its limit. A limit in miles is never more than the real one. | The clerk's distances. |
+| A stamp is earned by a delivery, and kept. | A recorded toss goes at the top of its own parcel's logbook, and leaves the other five alone. Only a delivery earns a stamp, and only an earlier delivery replaces it. | |
+| A copied link opens its parcel with exactly the sender's settings. | A link's code reads back as exactly its parcel and settings, as long as "Folds after" is no more than the parcel's last day. Any other code is refused. The starting settings keep to that limit, and so does changing a number or taking a tip. | Putting the code in an address and taking it out, and that opening a link records no toss and keeps what's been earned. |
+
+Settings that come from a save, or from "Use again", aren't checked against the parcel's last day. The proofs don't rule out a crash, and those about recording and the switch rest on Stet's experimental model of a page. REVIEWS.md lists the bugs that reviews have found.
 
 The physics is tested against site/src/reference.tests, a separate and finer integration with its own constants, orbits and shadows.
 
