@@ -48,3 +48,45 @@ No rule covers this one. On an upright tablet, 768 px wide, the day slider is on
 ### The proofs
 
 In a scratch copy I made four slips at once, and all 110 claims were still proved. The switch reset the tilt and skipped the flight, a look wiped the saved settings, the pencil line ignored the settings, and "Use again" set a plan past the parcel's last day. README.md read as if the proofs ruled those out, so the next commit corrects it.
+
+## 2027-01-08, a second look
+
+I played the same code in Chromium, and looked where the review above didn't. Its three bugs are still open. "A phone" is again Chromium's emulation with touch, at 390 by 800 unless I say otherwise. No real phone was tried.
+
+### Bugs, worst first
+
+**4. On a phone, scrolling down to the toss button can change the settings.**
+
+- **Input:** Open `?toss=marmalade_3000_30_50_110_390_190`, and dismiss the message. Put a finger halfway along the "Leaves day" slider, away from its thumb, and swipe straight up to scroll. Tap "Toss the suitcase".
+- **Right:** The page only scrolls. The toss leaves on day 190 and is Express on day 422, since a link gives "exactly the sender's settings" and the player set nothing.
+- **Seen:** The page scrolls, but the leaving day jumps to 400 and is saved, and its field ends up hidden under the chart. The toss is Too far, at 187.0 million km. There's no undo, so a route that hadn't been tossed is lost. The strength, tilt and timer sliders do the same. Of 23 swipes that began 10 px apart under the playback speeds, six changed a setting. A bare slider in Chromium does this too, but here the player has to scroll past the sliders to toss.
+
+**5. On a narrow phone, the settings can't be read.**
+
+- **Input:** On a phone 320 px wide, open `?toss=ice_1500_150_-35_40_200`.
+- **Right:** Strength reads 1500, Direction 150 and "Folds after" 200.
+- **Seen:** Each shows only its first digit, as "1.", "1…" and "2…". At 344 px, figures of four characters are still cut off. From 360 px, all fit.
+
+**6. A toss that's ignored still saves over newer settings.** This one is small.
+
+- **Input:** Open bug 4's link, press T, and pause with P. In a second tab, set Mars's tilt to 12. In the first, press T again, and then S. Reload the second.
+- **Right:** The tilt is 12, as it is without the second T. README.md says that a second toss in flight is ignored, and that the latest settings are the ones kept.
+- **Seen:** The tilt is back at 50.
+
+### For the owner to decide
+
+- **One unreadable saved setting resets every parcel's settings, with no warning.** With a bad tilt saved for Venus, Mars's untossed route went too. Unreadable stamps do get a warning.
+- **On a phone, the chosen parcel's stamp can be out of sight.** A comet link opens with Mars, Venus and Mercury showing, and none of them chosen.
+- **If copying is refused, a long link spills out of its message on a phone.** With bug 4's link, the × is almost off the screen, and at 360 px it's wholly off. The message never times out, though a swipe dismisses it.
+- **The day slider is short on more screens than the tablet.** It's 81 px on a phone on its side, 844 by 390, and 57 px in a window 1110 px wide.
+
+### What else I tried, and found no bug in
+
+- The clerk's tips from 120 scattered plans, 20 for each parcel. Each was delivered within seven tosses. A tip for Ceres took 0.4 s, or 1.7 s with the processor slowed six times.
+- Sorting the logbook both ways by every column, and then "Use again" and another parcel.
+- A number that's typed but not entered, followed by another parcel, the dial, "Both later" or "Copy a link".
+- The timer's thumbs when they meet or are at either end, the dial in each direction, and double clicks on the toss and tip buttons.
+- The tab order, a held Enter, Caps Lock, and the shortcuts after the tip, the handbook and other controls have had the focus.
+- Back after a link and in mid-flight, a link with extra parameters, and the page at a deeper address.
+- Storage that's blocked, cleared while the page is open, or full and then freed, and stamps that are damaged twice.
+- Forced colors, and the handbook on a small phone.
