@@ -1,6 +1,8 @@
-import test_tabs { BrowserTab, css, open_blank_tab, open_tab }
+import test_tabs { css, open_tab }
 
-import ./helpers { is_at, pick, place_of, read_point, set_plan, text_of, toss_and_skip }
+import ./helpers {
+  is_at, open_screen, pick, place_of, read_point, set_plan, text_of, toss_and_skip,
+}
 
 with test_tabs
 
@@ -67,15 +69,6 @@ test "on an upright phone, the chart stays in sight above the control that's in 
   tab.click("Both later")
   (chart, button) = (tab.bounding_box(css(".chart")), tab.bounding_box("Both later"))
   expect chart.y >= 0.0 and chart.y + chart.height < button.y < 760.0
-}
-
-// A touch screen has larger buttons.
-fn open_screen(width: Int, height: Int, has_touch: Bool) -> BrowserTab {
-  tab = open_blank_tab()
-  if has_touch { tab.add_touch_screen() }
-  tab.visit("/")
-  tab.resize(width, height)
-  tab
 }
 
 test "the chart, the toss button and the switch fit in 1280 by 800" {

@@ -1,4 +1,4 @@
-import test_tabs { BrowserTab, css }
+import test_tabs { BrowserTab, css, open_blank_tab }
 
 import ./vector { Vector }
 
@@ -49,3 +49,12 @@ pub const to_mars_express = "2200 90 40 40 550"
 pub const to_mars_early = "2350 105 29 17 1110"
 
 pub fn pick(tab: BrowserTab, world: Str) { tab.click(css(".stamp b", text: world)) }
+
+// A touch screen has larger buttons.
+pub fn open_screen(width: Int, height: Int, has_touch: Bool) -> BrowserTab {
+  tab = open_blank_tab()
+  if has_touch { tab.add_touch_screen() }
+  tab.visit("/")
+  tab.resize(width, height)
+  tab
+}

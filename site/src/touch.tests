@@ -1,0 +1,82 @@
+import test_tabs { BrowserTab, css }
+
+import ./helpers { open_screen, settings, text_of }
+
+with test_tabs
+
+const express = "3000 30 50 110 390 190"
+
+fn open_phone(plan: Str) -> BrowserTab {
+  tab = open_screen(390, 800, has_touch: true)
+  tab.visit("/?toss=marmalade_{plan.replace(" ", "_")}")
+  tab.click(css(".toast button"))
+  tab
+}
+
+// Scrolls until the control is clear of the chart, with room to swipe either way.
+fn reach(tab: BrowserTab, control: Str) {
+  tab.scroll_by(css(".chart"), 0.0, tab.bounding_box(control).y - 600.0)
+}
+
+// Swipes from `x` pixels along a slider, and returns how far down the page that scrolled.
+fn swipe(tab: BrowserTab, slider: Str, x: F64, right: F64, up: F64) -> F64 {
+  reach(tab, slider)
+  before = tab.bounding_box(css("h1")).y
+  y = tab.bounding_box(slider).height / 2.0
+  tab.finger_down(slider, x, y)
+  tab.finger_move(slider, x + right, y - up)
+  tab.finger_up()
+  before - tab.bounding_box(css("h1")).y
+}
+
+// How far along a slider the middle of its thumb is, at that value. A thumb is 16 px wide.
+fn place_on(tab: BrowserTab, slider: Str, value: Str) -> F64 {
+  [low, high, at] = [
+    tab.attribute(slider, "min"),
+    tab.attribute(slider, "max"),
+    some(value),
+  ].filter_map(it => it?.to_float()) else panic("that isn't a slider")
+  8.0 + (tab.bounding_box(slider).width - 16.0) * (at - low) / (high - low)
+}
+
+fn thumb(tab: BrowserTab, slider: Str) -> F64 { place_on(tab, slider, tab.value(slider)) }
+
+fn drag_thumb(tab: BrowserTab, slider: Str, to: Str) {
+  from = thumb(tab, slider)
+  expect swipe(tab, slider, from, place_on(tab, slider, to) - from, up: 0.0) == 0.0
+}
+
+fn tap_toss_and_skip(tab: BrowserTab) {
+  tab.tap("Toss the suitcase")
+  tab.tap("Skip to the end")
+}
+
+const setting_sliders = [
+  "Leaves day slider", "Strength slider", "Direction slider", "Tilt slider", "Opening slider",
+  "Folding slider",
+]
+
+test "a swipe up from the middle of each slider scrolls, and the toss is still Express" {
+  set_time_limit(120s)
+  tab = open_phone(express)
+  for slider in setting_sliders {
+    expect swipe(tab, slider, tab.bounding_box(slider).width / 2.0, right: 0.0, up: 150.0) > 100.0
+  }
+
+  expect settings(tab) == express
+  tab.reload()
+  expect settings(tab) == express
+  tap_toss_and_skip(tab)
+  expect text_of(tab, ".entry, .postmark")
+    == "5.8 million km, day 422 | 2.39 km/s | Day 422 | Express"
+}
+
+test "a swipe up from a thumb scrolls even if it drifts, and a sideways drag sets it" {
+  set_time_limit(120s)
+  tab = open_phone(express)
+  slider = "Leaves day slider"
+  expect swipe(tab, slider, thumb(tab, slider) + 5.0, right: 6.0, up: 200.0) > 150.0
+  expect settings(tab) == express
+  drag_thumb(tab, slider, to: "800")
+  expect settings(tab) == "3000 30 50 110 390 800"
+}
