@@ -13,9 +13,13 @@ fn open_phone(plan: Str) -> BrowserTab {
   tab
 }
 
-// Scrolls until the control is clear of the chart, with room to swipe either way.
+const day_slider = "Day of the voyage"
+
+// Scrolls until the control is clear of the chart, with room to swipe either way. The day slider
+// is pinned with the chart, so it's always in reach.
 fn reach(tab: BrowserTab, control: Str) {
-  tab.scroll_by(css(".chart"), 0.0, tab.bounding_box(control).y - 600.0)
+  box = tab.bounding_box(if control == day_slider { "Tilt slider" } else { control })
+  tab.scroll_by(css(".chart"), 0.0, box.y - 600.0)
 }
 
 // Swipes from `x` pixels along a slider, and returns how far down the page that scrolled.
@@ -79,4 +83,39 @@ test "a swipe up from a thumb scrolls even if it drifts, and a sideways drag set
   expect settings(tab) == express
   drag_thumb(tab, slider, to: "800")
   expect settings(tab) == "3000 30 50 110 390 800"
+}
+
+// All that the page says and its controls hold, the end of its pencil line, and what it has saved.
+fn everything(tab: BrowserTab) -> (Text, Text?, Text?) {
+  (tab.screen(), tab.attribute(css(".pin.folds"), "transform"), tab.stored(:local, "suitcases"))
+}
+
+test "a swipe up or down from anywhere on any slider scrolls, and changes nothing" {
+  set_time_limit(120s)
+  tab = open_phone(express)
+  sliders = setting_sliders.map(it => Text(it)) + [day_slider]
+  expect tab.count(css("input[type=range]")) == sliders.size
+  slider = each(sliders)
+  before = everything(tab)
+  for x in [2.0, thumb(tab, slider) + 5.0, tab.bounding_box(slider).width - 2.0] {
+    for (right, up) in [(0.0, 120.0), (-25.0, 30.0), (20.0, -60.0)] {
+      expect swipe(tab, slider, x, right, up) * up > 0.0
+      expect everything(tab) == before
+    }
+
+    // This is too short for the page to move, like the touch that stops it from coasting.
+    _ = swipe(tab, slider, x, right: 1.0, up: 6.0)
+    expect everything(tab) == before
+  }
+}
+
+test "a swipe from the day slider doesn't end a flight" {
+  set_time_limit(120s)
+  tab = open_phone(express)
+  tab.tap("Toss the suitcase")
+  tab.tap("Pause")
+  before = tab.screen()
+  end = tab.bounding_box(day_slider).width - 2.0
+  expect swipe(tab, day_slider, end, right: 0.0, up: 120.0) > 0.0
+  expect tab.screen() == before and tab.is_visible("Locked, and in flight")
 }
