@@ -42,6 +42,11 @@ A toss earns a gold stamp if it's both close and gentle on any day up to and inc
 - The limits aren't round numbers of miles, so they're rounded down. Readings are rounded up, as they are in kilometers, except that one within its limit is never written as over it. Mars allows 9.32 million miles, which is written as 9.3. So 9.31 is written as 9.3 too, and 9.33 as 9.4.
 - One choice covers all six parcels and every open tab, and the browser keeps it. A link neither carries it nor changes it.
 
+### Touch screens and small screens
+
+- A finger sets a slider only by dragging sideways, from anywhere on it. Its first move decides: more across than up or down is a drag, and anything else only scrolls. A tap does nothing, since it can't be told from the touch that stops a scroll. That goes for the day slider too.
+- A touch on the dial always aims, and never scrolls.
+
 ## The rules, and what's proved
 
 The proofs are about the rules behind the page. These three things are only tested, and every rule that depends on one shares that gap:
@@ -105,7 +110,7 @@ Tests also show that every gold stamp can be won, and that the clerk's tips deli
 Everything is in site/src, with each file's tests and styles beside it.
 
 - **Rules,** with no vars or views: `sail`, `orbit`, `worlds` and `shadows` are the physics. `flight` flies a `plan`, `delivery` judges it, and `voyage` joins the two for one of the `parcels`. `pencil` flies one without judging it, for looking ahead. Then come `playback`, `history`, `advice` and `link`, and `desk` has the rules for the player's moves.
-- **State:** `courier` holds the desk and saves the histories, `shelf` saves the settings, and `unit_switch` draws the switch and saves its choice.
+- **State:** `courier` holds the desk and saves the histories, `shelf` saves the settings, `unit_switch` draws the switch and saves its choice, and `touch` tells a drag from a scroll.
 - **Views:** `app` lays out the `stamps`, the `planner`, the `stage`, the `travel_label`, the clerk's `note`, the `gauges` and the `logbook`.
 
 It uses Stet's look, icons, tabs, range slider, dialog, toasts, shortcuts and data table. It leaves out extra/zoomable, because each chart is scaled to its whole route, and a zoomed view would lose the suitcase within a second. It leaves out tooltips, because all but the play and skip buttons have their words on them.

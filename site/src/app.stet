@@ -12,6 +12,7 @@ import ./sharing { ShareButton }
 import ./shelf
 import ./stage { Stage }
 import ./stamps { Stamps }
+import ./touch
 import ./travel_label { TravelLabel }
 import ./unit_switch { UnitSwitch }
 
@@ -39,7 +40,7 @@ claim never uses unit_switch.choose except [UnitSwitch]
 claim never uses courier.toss except [planner.toss]
 
 view Page() {
-  <div class="page dark" on.keydown={help.press(event)}>
+  <div class="page dark" on.mount={touch.watch()} on.keydown={help.press(event)}>
     <header>
       <hgroup>
         <h1>"The Suitcase Solar Sail"</h1>

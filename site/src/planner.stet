@@ -5,6 +5,7 @@ import ./courier
 import ./dials { SailDiagram, ThrowDial }
 import ./plan { Setting, max_throw, max_wait }
 import ./sail { max_tilt }
+import ./touch
 
 const delay_step = 10
 
@@ -51,7 +52,7 @@ view Slider(setting: Setting, label: Str, unit: Str, low: Int, high: Int, step: 
       max={high}
       step={step}
       value={courier.plan.get(setting)}
-      on.input={courier.set(setting, value)}
+      on.input={if touch.may_slide { courier.set(setting, value) }}
     />
   </div>
 }
@@ -93,6 +94,7 @@ view Timer() {
     max={courier.chart.last_day}
     value={edit @days}
     on.input={
+      if not touch.may_slide { @days = @planned }
       if @days.low != @planned.low { courier.set(:opens, @days.low) }
       if @days.high != @planned.high { courier.set(:folds, @days.high) }
     }

@@ -6,6 +6,7 @@ import ./orrery { Orrery }
 import ./playback { Speed }
 import ./route { Doorstep, Fireworks, NearMiss, PencilLine, Sketch, Trail }
 import ./sail { Light }
+import ./touch
 
 table describe(light: Light) -> Str {
   :folded   => "Folded,\nno push"
@@ -90,7 +91,10 @@ view Transport() {
       min={courier.watched?.plan.leaves else courier.plan.leaves}
       max={if @is_looking { courier.pencil.last_day() } else { courier.chart.last_day }}
       value={courier.day}
-      on.input={if @is_looking { courier.look_at(value) } else { courier.seek(value) }}
+      on.input={
+        if not touch.may_slide { return }
+        if @is_looking { courier.look_at(value) } else { courier.seek(value) }
+      }
     />
     <div class="speeds">
       <div class="segmented" role="group" aria-label="Playback speed">

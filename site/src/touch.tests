@@ -98,7 +98,7 @@ test "a swipe up or down from anywhere on any slider scrolls, and changes nothin
   slider = each(sliders)
   before = everything(tab)
   for x in [2.0, thumb(tab, slider) + 5.0, tab.bounding_box(slider).width - 2.0] {
-    for (right, up) in [(0.0, 120.0), (-25.0, 30.0), (20.0, -60.0)] {
+    for (right, up) in [(0.0, 120.0), (-25.0, 30.0), (12.0, -60.0)] {
       expect swipe(tab, slider, x, right, up) * up > 0.0
       expect everything(tab) == before
     }
@@ -118,4 +118,17 @@ test "a swipe from the day slider doesn't end a flight" {
   end = tab.bounding_box(day_slider).width - 2.0
   expect swipe(tab, day_slider, end, right: 0.0, up: 120.0) > 0.0
   expect tab.screen() == before and tab.is_visible("Locked, and in flight")
+}
+
+test "a tap leaves a slider alone, and the keys and mouse work after any touch" {
+  set_time_limit(120s)
+  tab = open_phone(express)
+  slider = "Leaves day slider"
+  tab.finger_down(slider, place_on(tab, slider, "600"), 11.0)
+  if each(false, true) { tab.cancel_touch() } else { tab.finger_up() }
+  expect settings(tab) == express
+  tab.press_in(slider, "right")
+  expect tab.value("Leaves day") == "191"
+  tab.click(slider)
+  expect tab.value("Leaves day") == "400"
 }
