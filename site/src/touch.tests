@@ -132,3 +132,30 @@ test "a tap leaves a slider alone, and the keys and mouse work after any touch" 
   tab.click(slider)
   expect tab.value("Leaves day") == "400"
 }
+
+// Leaves the number in its field, without Enter.
+fn tap_and_type(tab: BrowserTab, field: Str, number: Str) {
+  reach(tab, field)
+  tab.tap(field)
+  tab.type(field, number)
+}
+
+test "a drag replaces a number that was typed, and its day is the one that's tossed" {
+  set_time_limit(120s)
+  tab = open_phone("3000 30 50 110 390")
+  tap_and_type(tab, "Leaves day", "100")
+  drag_thumb(tab, "Leaves day slider", to: "190")
+  expect settings(tab) == express
+  tap_toss_and_skip(tab)
+  expect text_of(tab, ".entry, .postmark, td[data-label='Left on']")
+    == "5.8 million km, day 422 | 2.39 km/s | Day 422 | Express | day 190"
+}
+
+test "a typed number that nothing has replaced is tossed" {
+  set_time_limit(120s)
+  tab = open_phone("3000 30 50 110 390")
+  tap_and_type(tab, "Leaves day", "100")
+  tap_toss_and_skip(tab)
+  expect text_of(tab, ".entry, .postmark, td[data-label='Left on']")
+    == "45.9 million km, day 702 | 4.02 km/s | Not delivered | Too far | day 100"
+}
