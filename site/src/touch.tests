@@ -1,6 +1,6 @@
 import test_tabs { BrowserTab, css }
 
-import ./helpers { open_screen, settings, text_of }
+import ./helpers { fields, open_screen, settings, text_of }
 
 with test_tabs
 
@@ -87,7 +87,11 @@ test "a swipe up from a thumb scrolls even if it drifts, and a sideways drag set
 
 // All that the page says and its controls hold, the end of its pencil line, and what it has saved.
 fn everything(tab: BrowserTab) -> (Text, Text?, Text?) {
-  (tab.screen(), tab.attribute(css(".pin.folds"), "transform"), tab.stored(:local, "suitcases"))
+  (
+    tab.screen(),
+    tab.attribute(css(".pencil polyline:last-of-type"), "points"),
+    tab.stored(:local, "suitcases"),
+  )
 }
 
 test "a swipe up or down from anywhere on any slider scrolls, and changes nothing" {
@@ -158,4 +162,58 @@ test "a typed number that nothing has replaced is tossed" {
   tap_toss_and_skip(tab)
   expect text_of(tab, ".entry, .postmark, td[data-label='Left on']")
     == "45.9 million km, day 702 | 4.02 km/s | Not delivered | Too far | day 100"
+}
+
+const drags = [
+  ("Strength slider", "2500"), ("Direction slider", "120"), ("Tilt slider", "45"),
+  ("Opening slider", "100"), ("Folding slider", "1200"), ("Leaves day slider", "400"),
+  (day_slider, "700"),
+]
+
+// Types a new number in the field before using each slider and the dial, and then tosses. Returns
+// how things stood after each of those.
+fn type_between_drags(field: Str, presses_enter: Bool) -> List<(Text, Text?, Text?)> {
+  tab = open_phone("1000 30 20 300 900 190")
+  var seen = List<(Text, Text?, Text?)>()
+  for turn in 0..=drags.size {
+    tap_and_type(tab, field, "{(tab.value(field).to_int() else panic("it's blank")) - 1}")
+    if presses_enter { tab.press("enter") }
+    if drags.get(turn) is some((slider, to)) {
+      drag_thumb(tab, slider, to)
+    } else {
+      dial = css(".throw-dial")
+      reach(tab, dial)
+      tab.finger_down(dial, -32.2, 0.0)
+      tab.finger_up()
+      expect settings(tab).starts_with("2100 -90 ")
+    }
+
+    seen.push(everything(tab))
+  }
+
+  shown = settings(tab)
+  tap_toss_and_skip(tab)
+  expect settings(tab) == shown
+  seen.push((text_of(tab, "tbody td"), none, tab.stored(:local, "suitcases")))
+  tab.store(:local, "histories", none)
+  tab.close()
+  seen
+}
+
+test "whatever a finger drags next, a typed number counts just as if it had been entered" {
+  set_time_limit(120s)
+  field = each(fields)
+  expect type_between_drags(field, presses_enter: false)
+    == type_between_drags(field, presses_enter: true)
+}
+
+test "a swipe neither enters a typed number nor loses it" {
+  set_time_limit(120s)
+  tab = open_phone(express)
+  tap_and_type(tab, "Leaves day", "100")
+  before = everything(tab)
+  expect swipe(tab, "Leaves day slider", 200.0, right: 0.0, up: 120.0) > 0.0
+  expect everything(tab) == before
+  tap_toss_and_skip(tab)
+  expect text_of(tab, "td[data-label='Left on']") == "day 100"
 }
