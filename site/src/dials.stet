@@ -3,6 +3,7 @@ import ./courier
 import ./drawing { coordinates, flipped, moved_to }
 import ./plan { max_throw }
 import ./sail { Tilt }
+import ./touch
 import ./vector { Vector, polar }
 
 const dial_size = 120.0
@@ -30,6 +31,7 @@ pub view ThrowDial() {
     role="img"
     aria-label="The throw, which can be dragged"
     on.pointerdown={
+      touch.enter_typed_number()
       if event.button == 0 { @held_by = event.id }
       aim(event)
     }

@@ -37,12 +37,17 @@ fn follow(touch: Touch) {
   some(Finger { id, gesture: :undecided(from) }) = @finger else return
   moved = place(touch) - from
   if id != touch.identifier or moved.length() < slack { return }
-  @finger = Finger {
-    id,
-    gesture: if moved.x.abs() > moved.y.abs() { :dragging } else { :scrolling },
-  }
+  is_sideways = moved.x.abs() > moved.y.abs()
+  @finger = Finger { id, gesture: if is_sideways { :dragging } else { :scrolling } }
+  if is_sideways { enter_typed_number() }
 }
 
 fn lift(touch: Touch) {
   if @finger?.id == touch.identifier { @finger = none }
+}
+
+// A mouse takes the focus from a field as it starts to drag, which enters what was typed there. A
+// finger doesn't, so the number would be entered later, over whatever the drag had set.
+pub fn enter_typed_number() {
+  if document.query_selector("input[type=number]:focus") is some(field) { field.blur() }
 }

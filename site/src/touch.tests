@@ -55,15 +55,15 @@ fn tap_toss_and_skip(tab: BrowserTab) {
   tab.tap("Skip to the end")
 }
 
-const setting_sliders = [
+const sliders = [
   "Leaves day slider", "Strength slider", "Direction slider", "Tilt slider", "Opening slider",
-  "Folding slider",
+  "Folding slider", day_slider,
 ]
 
 test "a swipe up from the middle of each slider scrolls, and the toss is still Express" {
   set_time_limit(120s)
   tab = open_phone(express)
-  for slider in setting_sliders {
+  for slider in sliders {
     expect swipe(tab, slider, tab.bounding_box(slider).width / 2.0, right: 0.0, up: 150.0) > 100.0
   }
 
@@ -97,7 +97,6 @@ fn everything(tab: BrowserTab) -> (Text, Text?, Text?) {
 test "a swipe up or down from anywhere on any slider scrolls, and changes nothing" {
   set_time_limit(120s)
   tab = open_phone(express)
-  sliders = setting_sliders.map(it => Text(it)) + [day_slider]
   expect tab.count(css("input[type=range]")) == sliders.size
   slider = each(sliders)
   before = everything(tab)
@@ -164,32 +163,32 @@ test "a typed number that nothing has replaced is tossed" {
     == "45.9 million km, day 702 | 4.02 km/s | Not delivered | Too far | day 100"
 }
 
-const drags = [
-  ("Strength slider", "2500"), ("Direction slider", "120"), ("Tilt slider", "45"),
-  ("Opening slider", "100"), ("Folding slider", "1200"), ("Leaves day slider", "400"),
-  (day_slider, "700"),
-]
+fn type_one_less(tab: BrowserTab, field: Str, presses_enter: Bool) {
+  tap_and_type(tab, field, "{(tab.value(field).to_int() else panic("it's blank")) - 1}")
+  if presses_enter { tab.press("enter") }
+}
 
 // Types a new number in the field before using each slider and the dial, and then tosses. Returns
 // how things stood after each of those.
 fn type_between_drags(field: Str, presses_enter: Bool) -> List<(Text, Text?, Text?)> {
   tab = open_phone("1000 30 20 300 900 190")
   var seen = List<(Text, Text?, Text?)>()
-  for turn in 0..=drags.size {
-    tap_and_type(tab, field, "{(tab.value(field).to_int() else panic("it's blank")) - 1}")
-    if presses_enter { tab.press("enter") }
-    if drags.get(turn) is some((slider, to)) {
-      drag_thumb(tab, slider, to)
-    } else {
-      dial = css(".throw-dial")
-      reach(tab, dial)
-      tab.finger_down(dial, -32.2, 0.0)
-      tab.finger_up()
-      expect settings(tab).starts_with("2100 -90 ")
-    }
-
+  for slider in sliders {
+    // Entering a day moves the edge between the timer's sliders, so this is a place on the screen.
+    start = tab.bounding_box(slider).x + thumb(tab, slider)
+    type_one_less(tab, field, presses_enter)
+    (from, before) = (start - tab.bounding_box(slider).x, tab.value(slider))
+    expect swipe(tab, slider, from, right: 30.0, up: 0.0) == 0.0 and tab.value(slider) != before
     seen.push(everything(tab))
   }
+
+  type_one_less(tab, field, presses_enter)
+  dial = css(".throw-dial")
+  reach(tab, dial)
+  tab.finger_down(dial, -32.2, 0.0)
+  tab.finger_up()
+  expect settings(tab).starts_with("2100 -90 ")
+  seen.push(everything(tab))
 
   shown = settings(tab)
   tap_toss_and_skip(tab)
