@@ -4,6 +4,7 @@ You're a courier whose suitcase opens into a mirror sail. Set the throw, the sai
 
     stet run --watch    # serves it at http://127.0.0.1:8080, with Node 22.15 or later
     stet test           # some of the tests need Chromium
+    stet test --scripts # also tries the built site on emulated phones, with Python 3.10 or later
     stet prove
 
 It's a page of HTML and SVG, written in Stet. Stet's pages are experimental, and this one has only been tried in Chromium.
@@ -47,6 +48,7 @@ A toss earns a gold stamp if it's both close and gentle on any day up to and inc
 - A finger sets a slider only by dragging sideways, from anywhere on it. Its first move decides: more across than up or down is a drag, and anything else only scrolls. A tap does nothing, since it can't be told from the touch that stops a scroll. That goes for the day slider too.
 - A touch on the dial always aims, and never scrolls.
 - Whatever you did last to a setting wins, by finger as by mouse. A number that's typed without Enter is entered as soon as you drag a slider, touch the dial, or tap a button or another field. Scrolling leaves it as it is.
+- From 320 px wide up, the page never scrolls sideways.
 
 ## The rules, and what's proved
 

@@ -8,6 +8,8 @@
     linear-gradient(165deg, #f5e5bb, var(--manila));
   color: var(--ink);
   clip-path: polygon(34px 0, calc(100% - 34px) 0, 100% 30px, 100% 100%, 0 100%, 0 30px);
+  /* The postmark starts out larger than life, and what clip-path hides would still widen the page. */
+  overflow: clip;
 }
 
 h2 { margin: 0; padding-bottom: 5px; border-bottom: 3px double; color: #9b2d1f; font: 700 11px var(--font-sans); letter-spacing: 0.22em; text-align: center; text-transform: uppercase; }
