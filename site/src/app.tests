@@ -120,3 +120,17 @@ test "on a phone, the day slider is 200 px long, and long figures in miles aren'
     expect not tab.overflows_horizontally(css(part))
   }
 }
+
+test "the day slider is 200 px long on phones, tablets and desktops" {
+  set_time_limit(120s)
+  (width, height, has_touch) = each(
+    (320, 640, true),
+    (768, 1024, true),
+    (820, 1180, true),
+    (844, 390, true),
+    (1110, 800, false),
+    (1280, 800, false),
+    (1280, 800, true),
+  )
+  expect open_screen(width, height, has_touch).bounding_box("Day of the voyage").width >= 200.0
+}
