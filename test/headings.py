@@ -46,6 +46,21 @@ def on_a_tablet(chromium, has_touch):
     tab.close()
 
 
+def at_any_width(chromium, has_touch, code, unit):
+    tab = Tab(chromium, code, 320, has_touch=has_touch)
+    tab.click(unit)
+    tab.toss_and_skip()
+    for width in [*range(320, 1400, 20), 741, 768, 769, 1101, 1920]:
+        tab.resize(width, 800)
+        tab.next_frames()
+        seen = [heading for heading, _ in tab.run(READ_HEADINGS)]
+        assert seen == [heading for heading, _ in VENUS], f"at {width} px, the headings are {seen}"
+    tab.close()
+
+
 with browser() as chromium:
     for has_touch in [True, False]:
         on_a_tablet(chromium, has_touch)
+        # Between them, these have the longest figure of each kind.
+        at_any_width(chromium, has_touch, "cake_3000_-175_-80_1000_4380_800", "km")
+        at_any_width(chromium, has_touch, "glove_3000_-175_-80_1000_1825_800", "miles")

@@ -1,7 +1,7 @@
 import test_tabs { css, open_tab }
 
 import ./helpers {
-  is_at, open_screen, pick, place_of, read_point, set_plan, text_of, toss_and_skip,
+  is_at, open_screen, pick, place_of, read_point, screen_widths, set_plan, text_of, toss_and_skip,
 }
 
 with test_tabs
@@ -133,4 +133,15 @@ test "the day slider is 200 px long on phones, tablets and desktops" {
     (1280, 800, true),
   )
   expect open_screen(width, height, has_touch).bounding_box("Day of the voyage").width >= 200.0
+}
+
+test "at any width, the day slider is 200 px long, and the page fits" {
+  set_time_limit(120s)
+  tab = open_screen(320, 800, each(false, true))
+  toss_and_skip(tab)
+  for width in screen_widths() {
+    tab.resize(width, 800)
+    expect tab.bounding_box("Day of the voyage").width >= 200.0
+    expect not tab.overflows_horizontally(css("html, .transport"))
+  }
 }
