@@ -33,7 +33,7 @@ A toss earns a gold stamp if it's both close and gentle on any day up to and inc
 - While the pencil line is showing, the day slider looks ahead, from the leaving day to the line's end. The calendar, the worlds, the shadows and the green ring go to that day, and a pencil suitcase shows where a toss would be, and whether it would be folded, in shadow or sailing.
 - Looking gives no distance, speed or verdict, and goes straight on past a delivery. It never changes a setting, label, stamp or logbook.
 - As the settings change, the look stays the same number of days after the toss. While the line is too short for that, its end is shown. That number survives a toss, and goes back to 0 with another parcel, a link or a reload.
-- On an upright phone, the day slider is at least 200 px long, and the playback speeds go under it to make room.
+- The day slider is at least 200 px long, and the playback speeds go under it where it needs the room.
 - A toss always plays from its leaving day. The slider then winds through that toss, until setting the suitcase brings the pencil line back. Play and Skip always go to the last toss.
 
 ### Kilometers or miles
@@ -48,7 +48,7 @@ A toss earns a gold stamp if it's both close and gentle on any day up to and inc
 - A finger sets a slider only by dragging sideways, from anywhere on it. Its first move decides: more across than up or down is a drag, and anything else only scrolls. A tap does nothing, since it can't be told from the touch that stops a scroll. That goes for the day slider too.
 - A touch on the dial always aims, and never scrolls.
 - Whatever you did last to a setting wins, by finger as by mouse. A number that's typed without Enter is entered as soon as you drag a slider, touch the dial, or tap a button or another field. Scrolling leaves it as it is.
-- From 320 px wide up, the page never scrolls sideways.
+- From 320 px wide up, the page never scrolls sideways, and every figure in the logbook has a heading beside it or above it.
 
 ## The rules, and what's proved
 

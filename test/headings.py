@@ -14,7 +14,8 @@ READ_HEADINGS = """(() => {
   }
   const is_within = (box, outer) => outer.left - 1 <= box.left && box.right <= outer.right + 1
   const shows = element => element.offsetHeight > 8 && is_within(words(element), frame)
-    && [element, ...element.querySelectorAll("span")].every(it => it.scrollWidth <= it.clientWidth)
+    && is_within(words(element), element.getBoundingClientRect())
+    && [...element.querySelectorAll("span")].every(it => it.scrollWidth <= it.clientWidth)
   const heading = cell => {
     const style = getComputedStyle(cell, "::before"), above = document.querySelectorAll("th")[cell.cellIndex]
     if (!shows(cell)) return "a figure that's cut off"

@@ -14,7 +14,8 @@
 .sunlit { color: var(--sunlight); }
 
 .transport { display: flex; flex-wrap: wrap; align-items: center; justify-content: center; gap: 8px; margin-top: 12px; }
-.transport input { flex: 1 1 40px; width: 40px; }
+/* Where this leaves no room for the speeds, they go on a row of their own. */
+.transport input { flex: 1 1 200px; width: 200px; }
 .speeds { display: flex; align-items: center; gap: 8px; color: var(--faint); }
 .transport .icon { background: #1f2850; }
 
@@ -24,6 +25,4 @@
   .calendar b { font-size: 16px; }
   .light-now { font-size: 14px; }
   .transport { row-gap: 2px; margin-top: 6px; }
-  /* Where that leaves no room for the speeds, they go on a row of their own. */
-  .transport input { flex-basis: 200px; }
 }
