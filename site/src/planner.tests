@@ -1,6 +1,6 @@
 import test_tabs { css, open_tab }
 
-import ./helpers { enter, is_at, place_of, settings }
+import ./helpers { enter, fields, is_at, open_screen, pick, place_of, set_plan, settings }
 
 with test_tabs
 
@@ -79,4 +79,16 @@ test "the leaving day starts at 0, stops at its limits, and moves no other setti
   expect settings(tab) == "500 30 35 20 1460 800" and tab.value("Leaves day slider") == "800"
   enter(tab, "Leaves day", "-1")
   expect settings(tab) == "500 30 35 20 1460"
+}
+
+// Each of these is as long as its setting can be.
+const longest = "3000 -175 -80 1000 4380 800"
+
+test "all six numbers can be read whole on a narrow phone" {
+  set_time_limit(120s)
+  tab = open_screen(each(320, 344), 800, has_touch: true)
+  pick(tab, "Ceres")
+  set_plan(tab, longest)
+  expect settings(tab) == longest
+  expect fields.filter(field => tab.overflows_horizontally(field)) == []
 }
