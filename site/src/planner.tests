@@ -1,6 +1,8 @@
 import test_tabs { css, open_tab }
 
-import ./helpers { enter, fields, is_at, open_screen, pick, place_of, set_plan, settings }
+import ./helpers {
+  enter, fields, is_at, open_screen, pick, place_of, screen_widths, set_plan, settings,
+}
 
 with test_tabs
 
@@ -91,4 +93,17 @@ test "all six numbers can be read whole on a narrow phone" {
   set_plan(tab, longest)
   expect settings(tab) == longest
   expect fields.filter(field => tab.overflows_horizontally(field)) == []
+}
+
+test "at any width, each setting's name, number and unit are whole, and clear of the others" {
+  set_time_limit(120s)
+  tab = open_screen(320, 800, each(false, true))
+  pick(tab, "Ceres")
+  set_plan(tab, longest)
+  for width in screen_widths() {
+    tab.resize(width, 800)
+    expect not tab.overflows_horizontally(css(".suitcase :is(fieldset, .figure, .figure > *)"))
+    boxes = tab.bounding_boxes(css(".figure > *, .throw-dial"))
+    for i, box in boxes { expect not boxes[..i].any(other => other.overlaps(box)) }
+  }
 }
