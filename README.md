@@ -48,7 +48,7 @@ A toss earns a gold stamp if it's both close and gentle on any day up to and inc
 - A finger sets a slider only by dragging sideways, from anywhere on it. Its first move decides: more across than up or down is a drag, and anything else only scrolls. A tap does nothing, since it can't be told from the touch that stops a scroll. That goes for the day slider too.
 - A touch on the dial always aims, and never scrolls.
 - Whatever you did last to a setting wins, by finger as by mouse. A number that's typed without Enter is entered as soon as you drag a slider, touch the dial, or tap a button or another field. Scrolling leaves it as it is.
-- From 320 px wide up, the page never scrolls sideways, and every figure in the logbook has a heading beside it or above it.
+- From 320 px wide up, the page never scrolls sideways, all six settings show their whole name and number, and every figure in the logbook has a heading beside it or above it.
 
 ## The rules, and what's proved
 

@@ -1,4 +1,5 @@
 .suitcase {
+  container-type: inline-size;
   position: relative;
   display: grid;
   gap: 12px;
@@ -33,6 +34,7 @@ legend { margin-bottom: 4px; color: var(--sunlight); font: italic 700 17px var(-
 .unit { width: 22px; font-size: 12px; }
 
 input[type="number"] {
+  flex: none;
   width: 52px;
   height: 28px;
   min-height: 0;
@@ -52,6 +54,14 @@ input[type="range"] { display: block; width: 100%; height: 22px; min-height: 0; 
 .span { font-size: 13px; white-space: nowrap; }
 
 .toss { height: 46px; font: 700 19px var(--font-heading); }
+
+/* Where a name and its field share a row with something else and won't fit, the name goes on top. */
+@container (width < 280px) {
+  :is(.throw, .ends) .figure { flex-wrap: wrap; row-gap: 0; }
+  :is(.throw, .ends) .figure > :first-child { flex-basis: 100%; }
+  .ends .figure { flex: 1; }
+  .ends button { padding-inline: 6px; }
+}
 
 /* A touch screen has taller buttons, and the row under the suitcase still has to fit in 800 px. */
 @media (min-width: 741px) and (pointer: coarse) {
