@@ -54,7 +54,7 @@ A toss earns a gold stamp if it's both close and gentle on any day up to and inc
 
 The proofs are about the rules behind the page. These three things are only tested, and every rule that depends on one shares that gap:
 
-- **The controls and the display.** That each control does its own job and no other, with the settings that are on show. That the chart, label, gauges, logbook and stamps show what was worked out.
+- **The controls and the display.** That each control does its own job and no other, with the settings that are on show. That scrolling changes no setting, and that the last change wins, by finger as by mouse. That the chart, label, gauges, logbook and stamps show what was worked out.
 - **Saving.** That the settings, the stamps and logbooks, and the choice of units are saved apart from each other, and read back as they were.
 - **The physics.** Where the worlds and shadows are, the throw, the sun's gravity and the strength of the push. Measuring distance and speed, and finding that a suitcase is scorched or lost.
 
@@ -90,6 +90,8 @@ The physics is tested against site/src/reference.tests, a separate and finer int
 
 Tests also show that every gold stamp can be won, and that the clerk's tips deliver every parcel from five different starts. Page tests play every parcel through to its label, logbook and stamp, and read back the gauges and the places of things on the chart.
 
+Touch is tested in Chromium, with swipes and drags on every slider, and layouts at widths from 320 to 1920 px. Two scripts in test/ open the built site in its mobile emulation, for what page tests can't see: the page's width while things are animated, and the logbook's headings. No real phone has been tried.
+
 ## What the brief left open
 
 - The solar system is flat, and only the sun has gravity. The planets go in circles at their real distances, but are drawn far larger than life, and their shadows are as large as they look. Nothing collides.
@@ -110,7 +112,7 @@ Tests also show that every gold stamp can be won, and that the clerk's tips deli
 
 ## The code
 
-Everything is in site/src, with each file's tests and styles beside it.
+The page is in site/src, with each file's tests and styles beside it.
 
 - **Rules,** with no vars or views: `sail`, `orbit`, `worlds` and `shadows` are the physics. `flight` flies a `plan`, `delivery` judges it, and `voyage` joins the two for one of the `parcels`. `pencil` flies one without judging it, for looking ahead. Then come `playback`, `history`, `advice` and `link`, and `desk` has the rules for the player's moves.
 - **State:** `courier` holds the desk and saves the histories, `shelf` saves the settings, `unit_switch` draws the switch and saves its choice, and `touch` tells a drag from a scroll.

@@ -1,5 +1,7 @@
 # Reviews
 
+Bugs 3 and 6 are still open. Bugs 1, 2, 4 and 5 have been fixed, and so have the short day slider and the tablet's logbook.
+
 ## 2027-01-08, after "Read it in miles"
 
 I played the built site in Chromium, with real key, mouse and touch events. "A phone" is Chromium's mobile emulation at 390 by 800, with touch. No real phone was tried. Plans are strength, direction, tilt, opens after and folds after.
