@@ -7,7 +7,7 @@ You're a courier whose suitcase opens into a mirror sail. Set the throw, the sai
     stet test --scripts # also tries the built site on emulated phones, with Python 3.10 or later
     stet prove
 
-It's a page of HTML and SVG, written in Stet. Stet's pages are experimental, and this one has only been tried in Chromium.
+It's a page of HTML and SVG, written in Stet.
 
 ## How to play
 
@@ -72,7 +72,7 @@ The proofs are about the rules behind the page. These three things are only test
 | The arrival day is the handover, or a miss's closest approach. | From the first close and gentle day, the recipient waits while the next day is nearer and still gentle. A wait that reaches the express day ends there. Of two equally close days, the label has the earlier. | |
 | The recipient's wait never costs a gold stamp. | A toss is "Express" if, and only if, it's both close and gentle on some day up to and including its express day. It's then handed over by that day. | |
 | Playback speed never changes the arrival day. | A toss is worked out before it's played. No speed, pause or rewind changes its label. | How fast the clock runs. |
-| The settings are locked in flight. | Until a flight ends, the suitcase stays set as it was tossed, whatever you or another tab do. New settings or a second toss are ignored then, and accepted at any other time. | |
+| The settings are locked in flight. | Until a flight ends, the suitcase stays set as it was tossed, whatever you or another tab do. New settings or a second toss change nothing in that tab then, and are accepted at any other time. | |
 | A toss is recorded just once. | A toss comes up for recording once, when its flight ends, and never for a replay. Nothing else is recorded as a toss. | That it's then written to the logbook, and only once. |
 | Changing the settings never changes a stamp or a logbook. | A change of settings records no toss. | That saving the settings leaves the saved stamps and logbooks alone. |
 | The switch changes only how figures are written. | Only the switch chooses the units, so opening a link doesn't. | That flipping it leaves flights, stamps, settings and links as they were, and that kilometers read as they did before. |
@@ -80,7 +80,7 @@ The proofs are about the rules behind the page. These three things are only test
 | A stamp is earned by a delivery, and kept. | A recorded toss goes at the top of its own parcel's logbook, and leaves the other five alone. Only a delivery earns a stamp, and only an earlier delivery replaces it. | |
 | A copied link opens its parcel with exactly the sender's settings. | A link's code reads back as exactly its parcel and settings, as long as "Folds after" is no more than the parcel's last day. Any other code is refused. The starting settings keep to that limit, and so does changing a number or taking a tip. | Putting the code in an address and taking it out, and that opening a link records no toss and keeps what's been earned. |
 
-Settings that come from a save, or from "Use again", aren't checked against the parcel's last day. The proofs don't rule out a crash, and those about recording and the switch rest on Stet's experimental model of a page. REVIEWS.md lists the bugs that reviews have found.
+The proofs don't rule out a crash, and those about recording and the switch rest on Stet's experimental model of a page.
 
 The physics is tested against site/src/reference.tests, a separate and finer integration with its own constants, orbits and shadows.
 
@@ -90,7 +90,7 @@ The physics is tested against site/src/reference.tests, a separate and finer int
 
 Tests also show that every gold stamp can be won, and that the clerk's tips deliver every parcel from five different starts. Page tests play every parcel through to its label, logbook and stamp, and read back the gauges and the places of things on the chart.
 
-Touch is tested in Chromium, with swipes and drags on every slider, and layouts at widths from 320 to 1920 px. Two scripts in test/ open the built site in its mobile emulation, for what page tests can't see: the page's width while things are animated, and the logbook's headings. No real phone has been tried.
+Touch is tested in Chromium, with swipes and drags on every slider, and layouts at widths from 320 to 1920 px. Two scripts in test/ open the built site in its mobile emulation, for what page tests can't see: the page's width while things are animated, and the logbook's headings.
 
 ## What the brief left open
 
@@ -105,10 +105,19 @@ Touch is tested in Chromium, with swipes and drags on every slider, and layouts 
 - A suitcase is scorched within 0.2 AU of the sun, and lost beyond the chart's rim.
 - Picking up another parcel finishes and records a toss that's in flight. A toss that's cut off by a reload is dropped, but its settings are kept.
 - Only recording a finished toss changes the stamps and logbooks, and changing the settings never does. Saved rows and stamps aren't judged again, so one from before the wait ended on the express day may say "Delivered" for a plan that would now earn gold. Tossing it again adds a new row.
-- The page opens with the parcel whose suitcase was last set or tossed. Open tabs each have their own settings, and the latest for each parcel are the ones that are kept. A link replaces its parcel's.
-- A tab that's still running a version from before the leaving day drops the saved leaving days when it saves.
+- The page opens with the parcel whose suitcase was last set or tossed. Once a tab has set or tossed a suitcase, it has its own settings for it, and the browser keeps those that were saved last. A link replaces its parcel's.
 - If the saved stamps and logbooks can't be read, the page says so and starts afresh. The next toss moves the old text to "histories.unread" in the browser's storage.
-- Saves are in the browser's local storage, which has two limits. If two windows end a flight within a few milliseconds of each other, one toss can be lost. A browser that's killed can lose its last minute of saves.
+
+## Known limits
+
+- A toss in one tab can change the settings in another tab that has never set that parcel.
+- Pressing T in flight saves that tab's settings over newer ones from another tab.
+- One unreadable saved setting resets every parcel's, with no warning. One unreadable logbook row takes away every stamp, with a warning.
+- If two windows end a flight within a few milliseconds of each other, one toss can be lost. A browser that's killed can lose its last minute of saves.
+- A tab that's still running a version from before the leaving day drops the saved leaving days when it saves.
+- Settings that come from a save, or from "Use again", aren't checked against the parcel's last day.
+- On a phone, the chosen parcel's stamp can be out of sight, and the "wouldn't copy" message can spill off the screen.
+- Stet's pages are experimental. This one has only been tried in Chromium, and never on a real phone.
 
 ## The code
 
