@@ -1,7 +1,8 @@
 import test_tabs { css, open_tab }
 
 import ./helpers {
-  is_at, open_screen, pick, place_of, read_point, screen_widths, set_plan, text_of, toss_and_skip,
+  cells_under, day_slider, is_at, open_screen, pick, place_of, read_point, screen_widths, set_plan,
+  slide_to, text_of, toss_and_skip,
 }
 
 with test_tabs
@@ -58,7 +59,7 @@ test "the comet's chart has its oval, the Parasol, and shadows that move" {
     == "translate(-84.5,-14.9) rotate(10)"
 
   tab.click("Toss the suitcase")
-  tab.type("Day of the voyage", "100")
+  slide_to(tab, 100)
   corners = tab.attribute(css(".shadow:nth-child(4)"), "points") else ""
   expect is_at(read_point(corners.split(' ').list()[2]), -228.6, 9.5)
 }
@@ -104,9 +105,9 @@ test "on a phone, the day slider is 200 px long, and long figures in miles aren'
   tab.click("miles")
   pick(tab, "Lost Property")
   set_plan(tab, "300 0 0 0 0")
-  expect tab.bounding_box("Day of the voyage").width >= 200.0
+  expect tab.bounding_box(day_slider).width >= 200.0
   toss_and_skip(tab)
-  expect tab.bounding_box("Day of the voyage").width >= 200.0
+  expect tab.bounding_box(day_slider).width >= 200.0
   expect text_of(tab, ".entry, .postmark")
     == "164.7 million mi, day 1825 | 118,080 mph | Not delivered | Too far"
   for part in [
@@ -114,8 +115,8 @@ test "on a phone, the day slider is 200 px long, and long figures in miles aren'
     "dd:nth-of-type(1)",
     "dd:nth-of-type(2)",
     ".gauges",
-    "tbody td:nth-child(7)",
-    "tbody td:nth-child(8)",
+    cells_under("Closest"),
+    cells_under("Speed"),
   ] {
     expect not tab.overflows_horizontally(css(part))
   }
@@ -132,7 +133,7 @@ test "the day slider is 200 px long on phones, tablets and desktops" {
     (1280, 800, false),
     (1280, 800, true),
   )
-  expect open_screen(width, height, has_touch).bounding_box("Day of the voyage").width >= 200.0
+  expect open_screen(width, height, has_touch).bounding_box(day_slider).width >= 200.0
 }
 
 test "at any width, the day slider is 200 px long, and the page fits" {
@@ -141,7 +142,7 @@ test "at any width, the day slider is 200 px long, and the page fits" {
   toss_and_skip(tab)
   for width in screen_widths() {
     tab.resize(width, 800)
-    expect tab.bounding_box("Day of the voyage").width >= 200.0
+    expect tab.bounding_box(day_slider).width >= 200.0
     expect not tab.overflows_horizontally(css("html, .transport"))
   }
 }

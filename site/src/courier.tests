@@ -2,7 +2,8 @@ import random
 import test_tabs { BrowserTab, css, open_tab, wait }
 
 import ./helpers {
-  enter, fields, pick, set_plan, settings, text_of, to_mars, to_mars_express, toss_and_skip,
+  day_slider, enter, fields, pick, rows, set_plan, settings, slide_to, text_of, to_mars,
+  to_mars_express, toss_and_skip,
 }
 
 with test_tabs
@@ -16,8 +17,6 @@ table express(chosen: Parcel) -> (Str, Int, Str, Str) {
   :comb      => ("3000 15 22 50 590", 609, "12.6 million km", "0.60 km/s")
   :cake      => ("2200 30 40 70 2040", 2114, "16.0 million km", "1.14 km/s")
 }
-
-fn rows(tab: BrowserTab) -> Text { text_of(tab, "tbody td:nth-child(-n+2)") }
 
 test "each parcel is locked in flight, and gets its own label, one row and its own stamp" {
   chosen = each(Parcel.all)
@@ -52,13 +51,13 @@ test "a miss is recorded once for its own parcel, whichever way its flight is en
   pick(tab, "Ceres")
   tab.click("3 yr")
   tab.click("Toss the suitcase")
-  tab.type("Day of the voyage", "4379")
+  slide_to(tab, 4379)
   expect tab.stored(:local, "histories") is none
 
   match each("play", "skip", "slide", "put down") {
     "play" => tab.click("Play")
     "skip" => tab.press("s")
-    "slide" => tab.type("Day of the voyage", "4380")
+    "slide" => slide_to(tab, 4380)
     else => pick(tab, "Venus")
   }
 
@@ -153,7 +152,7 @@ fn take_step(tab: BrowserTab, step: Step) {
     :enter(setting, value) => if not is_locked { enter(tab, fields[Int(setting)], "{value}") }
     :delay => if not is_locked { tab.click("Both later") }
     :open_link(chosen) => tab.visit("/?toss={chosen.name}_800_150_-40_0_230")
-    :slide => tab.press_in("Day of the voyage", "right")
+    :slide => tab.press_in(day_slider, "right")
     :toss => tab.press_in("4 mo", "t")
     :finish => tab.press_in("4 mo", "s")
     :use_again => if not is_locked and tab.count(css("tbody button")) > 0 {

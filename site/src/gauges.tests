@@ -1,6 +1,6 @@
 import test_tabs { BrowserTab, css, open_tab }
 
-import ./helpers { is_at, read_point, text_of }
+import ./helpers { is_at, read_point, slide_to, text_of }
 import ./vector { Vector }
 
 with test_tabs
@@ -15,13 +15,13 @@ fn point_on_day(tab: BrowserTab, gauge: Int, day: Int) -> Vector {
 test "the gauges show the day's figures, and no more of the voyage than has been flown" {
   tab = open_tab("/")
   tab.click("Toss the suitcase")
-  tab.type("Day of the voyage", "300")
+  slide_to(tab, 300)
   expect text_of(tab, ".gauge b") == "193.3 million km | 22.29 km/s"
   expect is_at(point_on_day(tab, 1, 300), 57.5, 9.1)
     and is_at(point_on_day(tab, 2, 940), 180.3, 40.7)
   expect tab.attribute(css(".gauge:first-child .goal"), "y") == "36"
 
-  tab.type("Day of the voyage", "365")
+  slide_to(tab, 365)
   expect tab.attribute(css(".gauge:first-child .so-far"), "width") == "70"
 }
 
@@ -30,7 +30,7 @@ test "the gauges begin on the leaving day" {
   tab = open_tab("/?toss=marmalade_500_30_35_20_600_40")
   tab.click("Toss the suitcase")
   expect tab.attribute(css(".gauge:first-child .so-far"), "width") == "0"
-  tab.type("Day of the voyage", "395")
+  slide_to(tab, 395)
   expect tab.attribute(css(".gauge:first-child .so-far"), "width") == "70"
 
   marker = css(".gauge:first-child circle")

@@ -1,6 +1,6 @@
 import test_tabs { css, open_tab, wait }
 
-import ./helpers { set_plan, text_of, to_mars }
+import ./helpers { cells, set_plan, slide_to, to_mars }
 
 with test_tabs
 
@@ -15,7 +15,7 @@ test "holding T makes one toss, and leaves its label to be read" {
     tab.key_repeat("t")
   }
 
-  expect text_of(tab, "tbody td:first-child") == "No. 1"
+  expect cells(tab, ["Toss"]) == "No. 1"
   expect tab.texts(css(".postmark")) == ["Delivered"]
 }
 
@@ -25,7 +25,7 @@ test "no shortcut acts again while its key is held, during a flight or after it"
   tab.set_frame_rate(4)
   tab.click("3 yr")
   tab.click("Toss the suitcase")
-  tab.type("Day of the voyage", each("700", "1460"))
+  slide_to(tab, each(700, 1460))
   tab.key_down(key)
   for pause in [0s, 2s] {
     wait(pause)

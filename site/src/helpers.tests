@@ -39,7 +39,22 @@ pub fn toss_and_skip(tab: BrowserTab) {
   tab.click("Skip to the end")
 }
 
+pub const day_slider = "Day of the voyage"
+
+pub fn slide_to(tab: BrowserTab, day: Int) { tab.type(day_slider, "{day}") }
+
 pub fn text_of(tab: BrowserTab, selector: Str) -> Text { tab.texts(css(selector)).join(" | ") }
+
+// A selector for the logbook's cells under that heading.
+pub fn cells_under(heading: Str) -> Text { "td[data-label='{heading}']" }
+
+// What the logbook has under those headings, a row at a time.
+pub fn cells(tab: BrowserTab, headings: [Str]) -> Text {
+  text_of(tab, headings.map(heading => cells_under(heading)).join(", "))
+}
+
+// Each row's number and postmark.
+pub fn rows(tab: BrowserTab) -> Text { cells(tab, ["Toss", "Postmark"]) }
 
 // This is first close and gentle on day 683, which is too late for gold.
 pub const to_mars = "800 60 35 65 650"

@@ -1,6 +1,6 @@
 import test_tabs { css, open_tab, wait }
 
-import ./helpers { enter, set_plan, settings, text_of, to_mars, toss_and_skip }
+import ./helpers { cells_under, enter, set_plan, settings, text_of, to_mars, toss_and_skip }
 
 with test_tabs
 
@@ -24,8 +24,7 @@ test "the earliest delivery outlasts later misses, and can be used again" {
   toss_and_skip(tab)
   set_plan(tab, "0 0 0 0 0")
   for _ in 0..9 { toss_and_skip(tab) }
-  expect tab.texts(css("tbody td:first-child"))
-    == [10, 9, 8, 7, 6, 5, 4, 3, 1].map(it => "No. {it}")
+  expect tab.texts(css(cells_under("Toss"))) == [10, 9, 8, 7, 6, 5, 4, 3, 1].map(it => "No. {it}")
   tab.click("Use again: toss 1")
   expect settings(tab) == to_mars
 }

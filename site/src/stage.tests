@@ -1,7 +1,8 @@
 import test_tabs { BrowserTab, css, open_tab, wait }
 
 import ./helpers {
-  enter, is_at, pick, place_of, read_point, set_plan, settings, text_of, to_mars, toss_and_skip,
+  day_slider, enter, is_at, pick, place_of, read_point, set_plan, settings, slide_to, text_of,
+  to_mars, toss_and_skip,
 }
 
 with test_tabs
@@ -59,7 +60,7 @@ test "Play starts a finished voyage over, and a change of plan goes back to the 
 test "the chart shows the suitcase, its trail and the worlds on the chosen day" {
   tab = open_tab("/")
   tab.click("Toss the suitcase")
-  tab.type("Day of the voyage", "300")
+  slide_to(tab, 300)
   expect is_at(place_of(tab, ".traveler"), -150.6, 209.8)
   expect is_at(place_of(tab, ".world.mars"), 85.3, 276.3)
   expect tab.attribute(css(".traveler .craft.sunlit"), "transform") == "rotate(-35)"
@@ -74,7 +75,7 @@ test "the chart says when there's no push, and why" {
   for (when, words) in [
     (19, "Folded, no push"), (20, "Sailing"), (170, "In shadow, no push"), (520, "Folded, no push"),
   ] {
-    tab.type("Day of the voyage", "{when}")
+    slide_to(tab, when)
     expect text_of(tab, ".light-now") == words
   }
 }
@@ -112,25 +113,23 @@ test "a toss and its replay start on the leaving day, and the timer counts from 
   for (when, words) in [
     (59, "Folded, no push"), (60, "Sailing"), (639, "Sailing"), (640, "Folded, no push"),
   ] {
-    tab.type("Day of the voyage", "{when}")
+    slide_to(tab, when)
     expect day(tab) == when and text_of(tab, ".light-now") == words
     head = tab.attribute(css(".trail polyline:last-child"), "points") else ""
     expect read_point(head.cut_last(' ').1 else "") == place_of(tab, ".traveler")
   }
 
-  expect tab.attribute("Day of the voyage", "min") == "40"
+  expect tab.attribute(day_slider, "min") == "40"
   tab.click("Skip to the end")
   expect place_of(tab, ".fireworks") == place_of(tab, ".traveler")
   tab.click("Play")
   expect day(tab) == 40
 }
 
-fn slide_to(tab: BrowserTab, when: Int) { tab.type("Day of the voyage", "{when}") }
-
 // The day slider's lowest day, its day and its highest.
 fn slider(tab: BrowserTab) -> Text {
-  limits = ["min", "max"].map(name => tab.attribute("Day of the voyage", name) else "")
-  "{limits[0]} {tab.value("Day of the voyage")} {limits[1]}"
+  limits = ["min", "max"].map(name => tab.attribute(day_slider, name) else "")
+  "{limits[0]} {tab.value(day_slider)} {limits[1]}"
 }
 
 // The ring round Mars is 19 units in radius.
@@ -189,7 +188,7 @@ test "the look stops at the line's end, and stays as far ahead until another par
   tab = open_tab("/?toss=sun_hat_2200_150_-40_50_1095_100")
 
   // This moves the test to Chromium, whose slider would drop a day that was set before its limits.
-  _ = tab.bounding_box("Day of the voyage")
+  _ = tab.bounding_box(day_slider)
   expect slider(tab) == "100 100 802"
   slide_to(tab, 802)
   expect place_of(tab, ".sketch") == place_of(tab, ".pin.scorched")

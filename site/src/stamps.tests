@@ -1,7 +1,8 @@
 import test_tabs { css, open_tab, wait }
 
 import ./helpers {
-  enter, pick, set_plan, settings, text_of, to_mars, to_mars_express, toss_and_skip,
+  cells, cells_under, enter, pick, set_plan, settings, text_of, to_mars, to_mars_express,
+  toss_and_skip,
 }
 
 with test_tabs
@@ -99,7 +100,7 @@ test "saves from before the switch open in kilometers with no warning, and can b
   tab.reload()
   expect settings(tab) == "500 30 35 20 600 40" and tab.count(css(".warning, .toast")) == 0
   pick(tab, "Mercury")
-  figures = ".stamp.express small, tbody td:nth-child(7), tbody td:nth-child(8)"
+  figures = ".stamp.express small, {cells_under("Closest")}, {cells_under("Speed")}"
   expect text_of(tab, figures) == "★ Day 542 | 2.2 million km | 1.12 km/s"
   tab.click("miles")
   expect text_of(tab, figures) == "★ Day 542 | 1.4 million mi | 2,490 mph"
@@ -113,7 +114,7 @@ test "a stamp keeps the earliest day of the calendar, and not the shortest fligh
   }
 
   // The second flew for only 729 days.
-  expect text_of(tab, "tbody td:nth-child(9)") == "769 | 732"
+  expect cells(tab, ["Day"]) == "769 | 732"
   expect text_of(tab, ".stamp.delivered small") == "✓ Day 732"
 }
 

@@ -1,6 +1,6 @@
 import test_tabs { BrowserTab, css }
 
-import ./helpers { fields, open_screen, settings, text_of }
+import ./helpers { cells, cells_under, day_slider, fields, open_screen, settings, text_of }
 
 with test_tabs
 
@@ -12,8 +12,6 @@ fn open_phone(plan: Str) -> BrowserTab {
   tab.click(css(".toast button"))
   tab
 }
-
-const day_slider = "Day of the voyage"
 
 // Scrolls until the control is clear of the chart, with room to swipe either way. The day slider
 // is pinned with the chart, so it's always in reach.
@@ -154,7 +152,7 @@ test "a drag replaces a number that was typed, and its day is the one that's tos
   drag_thumb(tab, "Leaves day slider", to: "190")
   expect settings(tab) == express
   tap_toss_and_skip(tab)
-  expect text_of(tab, ".entry, .postmark, td[data-label='Left on']")
+  expect text_of(tab, ".entry, .postmark, {cells_under("Left on")}")
     == "5.8 million km, day 422 | 2.39 km/s | Day 422 | Express | day 190"
 }
 
@@ -163,7 +161,7 @@ test "a typed number that nothing has replaced is tossed" {
   tab = open_phone("3000 30 50 110 390")
   tap_and_type(tab, "Leaves day", "100")
   tap_toss_and_skip(tab)
-  expect text_of(tab, ".entry, .postmark, td[data-label='Left on']")
+  expect text_of(tab, ".entry, .postmark, {cells_under("Left on")}")
     == "45.9 million km, day 702 | 4.02 km/s | Not delivered | Too far | day 100"
 }
 
@@ -218,5 +216,5 @@ test "a swipe neither enters a typed number nor loses it" {
   expect swipe(tab, "Leaves day slider", 200.0, right: 0.0, up: 120.0) > 0.0
   expect everything(tab) == before
   tap_toss_and_skip(tab)
-  expect text_of(tab, "td[data-label='Left on']") == "day 100"
+  expect cells(tab, ["Left on"]) == "day 100"
 }

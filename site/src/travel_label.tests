@@ -1,7 +1,8 @@
 import test_tabs { css, open_tab, wait }
 
 import ./helpers {
-  is_at, pick, place_of, set_plan, text_of, to_mars, to_mars_early, to_mars_express, toss_and_skip,
+  is_at, pick, place_of, set_plan, slide_to, text_of, to_mars, to_mars_early, to_mars_express,
+  toss_and_skip,
 }
 
 with test_tabs
@@ -13,7 +14,7 @@ test "the label gives the terms, and is blank until the voyage ends" {
   toss_and_skip(tab)
   expect tab.count(css(".postmark, .mark")) == 3
   tab.click("Toss the suitcase")
-  tab.type("Day of the voyage", "1459")
+  slide_to(tab, 1459)
   expect tab.count(css(".postmark, .mark")) == 0
     and tab.texts(css(".entry")).all(it => it.is_empty())
 }
@@ -52,7 +53,7 @@ test "nor is it changed by new speeds, a rewind or a hidden tab on the way" {
     wait(170ms)
   }
 
-  tab.type("Day of the voyage", "55")
+  slide_to(tab, 55)
   tab.click("Play")
   tab.hide()
   wait(1m)
@@ -99,9 +100,9 @@ test "a wait that has begun in time for gold ends on the express day, and so doe
   // On day 650, Mars has come round to 130 + 650 * 360 / 687.2 = 110.5 degrees.
   expect is_at(place_of(tab, ".world.mars"), -101.4, -270.8) and tab.count(css(".fireworks")) == 1
   expect tab.attribute(css(".gauge:first-child polyline"), "points")?.split(' ').list().size == 651
-  tab.type("Day of the voyage", "675")
+  slide_to(tab, 675)
   expect text_of(tab, ".calendar b") == "Day 650"
-  tab.type("Day of the voyage", "600")
+  slide_to(tab, 600)
   expect text_of(tab, ".gauge b") == "11.1 million km | 0.54 km/s"
 
   tab.click("How to play")

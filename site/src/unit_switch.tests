@@ -1,6 +1,8 @@
 import test_tabs { BrowserTab, css, open_tab, wait }
 
-import ./helpers { enter, pick, set_plan, settings, text_of, toss_and_skip }
+import ./helpers {
+  cells, cells_under, enter, pick, set_plan, settings, slide_to, text_of, toss_and_skip,
+}
 
 with test_tabs
 
@@ -60,10 +62,10 @@ test "a pass at the edge of a limit reads as it was judged, on the label, gauges
   pick(tab, "Lost Property")
   set_plan(tab, plan)
   toss_and_skip(tab)
-  tab.type("Day of the voyage", "{day}")
+  slide_to(tab, day)
   expect tab.is_visible("at most 4.9 million mi") and tab.texts(css(".mark"))[0] == mark
   expect tab.texts(css(".entry"))[0] == "{miles}, day {day}"
-  expect text_of(tab, ".gauge:first-child b, tbody td:nth-child(7)") == "{miles} | {miles}"
+  expect text_of(tab, ".gauge:first-child b, {cells_under("Closest")}") == "{miles} | {miles}"
 }
 
 test "a flip in flight rewrites the gauges, and the flight goes on as it was" {
@@ -71,7 +73,7 @@ test "a flip in flight rewrites the gauges, and the flight goes on as it was" {
   tab.set_frame_rate(8)
   set_plan(tab, to_mars_later)
   tab.click("Toss the suitcase")
-  tab.type("Day of the voyage", "380")
+  slide_to(tab, 380)
   expect text_of(tab, ".gauge b") == "11.3 million km | 2.93 km/s"
 
   tab.click("miles")
@@ -83,7 +85,7 @@ test "a flip in flight rewrites the gauges, and the flight goes on as it was" {
   for unit in ["km", "miles"] { tab.click(unit) }
   wait(1s)
   expect text_of(tab, ".calendar b, .postmark") == "Day 422 | Express"
-  expect text_of(tab, "tbody td:first-child") == "No. 1"
+  expect cells(tab, ["Toss"]) == "No. 1"
 }
 
 test "the clerk speaks in miles, but gives a throw in m/s" {
@@ -131,7 +133,7 @@ test "a flip saves nothing but the choice, and leaves a look where it is" {
   set_plan(tab, to_mars_later)
   toss_and_skip(tab)
   enter(tab, "Tilt", "40")
-  tab.type("Day of the voyage", "300")
+  slide_to(tab, 300)
   saved = ["histories", "suitcases"].map(key => tab.stored(:local, key))
   tab.click("miles")
   expect ["histories", "suitcases"].map(key => tab.stored(:local, key)) == saved
