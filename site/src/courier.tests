@@ -2,25 +2,26 @@ import random
 import test_tabs { BrowserTab, css, open_tab, wait }
 
 import ./helpers {
-  day_slider, enter, fields, pick, rows, set_plan, settings, slide_to, text_of, to_mars,
-  to_mars_express, toss_and_skip,
+  day_slider, enter, fields, pick, rows, set_plan, settings, slide_to, text_of, toss_and_skip,
 }
+import ./routes { express_route, link_to, to_mars }
 
 with test_tabs
 
-// These are the express routes of voyage.tests, which checks their figures against the reference.
-table express(chosen: Parcel) -> (Str, Int, Str, Str) {
-  :marmalade => ("2200 90 40 40 550", 638, "8.3 million km", "0.67 km/s")
-  :ice       => ("800 150 -40 0 230", 250, "3.1 million km", "1.45 km/s")
-  :sun_hat   => ("2200 150 -40 50 530", 542, "2.2 million km", "1.12 km/s")
-  :glove     => ("3000 5 -8 220 620", 561, "4.3 million km", "1.18 km/s")
-  :comb      => ("3000 15 22 50 590", 609, "12.6 million km", "0.60 km/s")
-  :cake      => ("2200 30 40 70 2040", 2114, "16.0 million km", "1.14 km/s")
+// The day, the distance and the speed at which each parcel's express route arrives.
+table express_arrival(chosen: Parcel) -> (Int, Str, Str) {
+  :marmalade => (638, "8.3 million km", "0.67 km/s")
+  :ice       => (250, "3.1 million km", "1.45 km/s")
+  :sun_hat   => (542, "2.2 million km", "1.12 km/s")
+  :glove     => (561, "4.3 million km", "1.18 km/s")
+  :comb      => (609, "12.6 million km", "0.60 km/s")
+  :cake      => (2114, "16.0 million km", "1.14 km/s")
 }
 
 test "each parcel is locked in flight, and gets its own label, one row and its own stamp" {
   chosen = each(Parcel.all)
-  (route, arrival, km, mps) = express(chosen)
+  route = express_route(chosen)
+  (arrival, km, mps) = express_arrival(chosen)
   tab = open_tab("/")
   tab.set_frame_rate(8)
   pick(tab, chosen.world.title)
@@ -91,9 +92,9 @@ test "a toss still ends and gets its label when the browser can't save it" {
 }
 
 test "a reload keeps the settings that came in a link, or that were in flight" {
-  tab = open_tab("/?toss=ice_800_150_-40_0_230")
+  tab = open_tab(link_to(:ice, express_route(:ice)))
   tab.reload()
-  expect tab.texts(css(".name.destination")) == ["Venus"] and settings(tab) == "800 150 -40 0 230"
+  expect tab.texts(css(".name.destination")) == ["Venus"] and settings(tab) == express_route(:ice)
 
   set_plan(tab, "900 140 -30 10 240")
   tab.click("Toss the suitcase")
@@ -104,7 +105,7 @@ test "a reload keeps the settings that came in a link, or that were in flight" {
 
 test "new settings survive a reload, and leave the stamp and the logbook as they were" {
   tab = open_tab("/")
-  set_plan(tab, to_mars_express)
+  set_plan(tab, express_route(:marmalade))
   toss_and_skip(tab)
   earned = tab.stored(:local, "histories")
   enter(tab, "Strength", "0")
@@ -151,7 +152,7 @@ fn take_step(tab: BrowserTab, step: Step) {
     :pick(chosen) => pick(tab, chosen.world.title)
     :enter(setting, value) => if not is_locked { enter(tab, fields[Int(setting)], "{value}") }
     :delay => if not is_locked { tab.click("Both later") }
-    :open_link(chosen) => tab.visit("/?toss={chosen.name}_800_150_-40_0_230")
+    :open_link(chosen) => tab.visit(link_to(chosen, express_route(:ice)))
     :slide => tab.press_in(day_slider, "right")
     :toss => tab.press_in("4 mo", "t")
     :finish => tab.press_in("4 mo", "s")

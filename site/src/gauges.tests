@@ -1,6 +1,7 @@
 import test_tabs { BrowserTab, css, open_tab }
 
 import ./helpers { is_at, read_point, slide_to, text_of }
+import ./routes { link_to, to_mars_on_day_40 }
 import ./vector { Vector }
 
 with test_tabs
@@ -27,7 +28,7 @@ test "the gauges show the day's figures, and no more of the voyage than has been
 
 // The 1,420 days from day 40 to day 1460 fill 280 units, so day 395 is a quarter of the way along.
 test "the gauges begin on the leaving day" {
-  tab = open_tab("/?toss=marmalade_500_30_35_20_600_40")
+  tab = open_tab(link_to(:marmalade, to_mars_on_day_40))
   tab.click("Toss the suitcase")
   expect tab.attribute(css(".gauge:first-child .so-far"), "width") == "0"
   slide_to(tab, 395)

@@ -1,6 +1,7 @@
 import test_tabs { css, open_tab, wait }
 
-import ./helpers { cells, set_plan, slide_to, to_mars }
+import ./helpers { cells, set_plan, slide_to }
+import ./routes { to_mars }
 
 with test_tabs
 

@@ -56,13 +56,6 @@ pub fn cells(tab: BrowserTab, headings: [Str]) -> Text {
 // Each row's number and postmark.
 pub fn rows(tab: BrowserTab) -> Text { cells(tab, ["Toss", "Postmark"]) }
 
-// This is first close and gentle on day 683, which is too late for gold.
-pub const to_mars = "800 60 35 65 650"
-pub const to_mars_express = "2200 90 40 40 550"
-
-// This is close and gentle from day 540, and draws nearer until day 675.
-pub const to_mars_early = "2350 105 29 17 1110"
-
 pub fn pick(tab: BrowserTab, world: Str) { tab.click(css(".stamp b", text: world)) }
 
 // A touch screen has larger buttons.

@@ -1,11 +1,13 @@
+import ./routes { express_route, plan_of, to_mars }
+
 type Throw = miss | slow_to_mars | quick_to_mars | to_venus
 type Throws = List<Throw> where it.size <= 24
 
 table voyage_of(throw: Throw) -> Voyage {
-  :miss          => Voyage(:marmalade, Plan { speed: 3000, heading: 0, tilt: 35, opens: 0, folds: 900 })
-  :slow_to_mars  => Voyage(:marmalade, Plan { speed: 800, heading: 60, tilt: 35, opens: 65, folds: 650 })
-  :quick_to_mars => Voyage(:marmalade, Plan { speed: 2200, heading: 90, tilt: 40, opens: 40, folds: 550 })
-  :to_venus      => Voyage(:ice, Plan { speed: 800, heading: 150, tilt: -40, opens: 0, folds: 230 })
+  :miss          => Voyage(:marmalade, plan_of("3000 0 35 0 900"))
+  :slow_to_mars  => Voyage(:marmalade, plan_of(to_mars))
+  :quick_to_mars => Voyage(:marmalade, plan_of(express_route(:marmalade)))
+  :to_venus      => Voyage(:ice, plan_of(express_route(:ice)))
 }
 
 // A save that couldn't be read back would be dropped, with every stamp in it.

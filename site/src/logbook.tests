@@ -1,6 +1,7 @@
 import test_tabs { css, open_tab, wait }
 
-import ./helpers { cells_under, enter, set_plan, settings, text_of, to_mars, toss_and_skip }
+import ./helpers { cells_under, enter, set_plan, settings, text_of, toss_and_skip }
+import ./routes { to_mars, to_mars_later }
 
 with test_tabs
 
@@ -31,7 +32,7 @@ test "the earliest delivery outlasts later misses, and can be used again" {
 
 test "the leaving day is in the logbook, is kept through a reload, and can be used again" {
   tab = open_tab("/")
-  set_plan(tab, "3000 30 50 110 390 190")
+  set_plan(tab, to_mars_later)
   toss_and_skip(tab)
   expect text_of(tab, ".entry") == "5.8 million km, day 422 | 2.39 km/s | Day 422"
   enter(tab, "Leaves day", "900")
@@ -41,5 +42,5 @@ test "the leaving day is in the logbook, is kept through a reload, and can be us
   expect text_of(tab, "tbody td")
     == "No. 1 | Express | 3000 m/s at 30° | day 190 | 50° | 110 to 390 days | 5.8 million km | 2.39 km/s | 422 | Use again"
   tab.click("Use again: toss 1")
-  expect settings(tab) == "3000 30 50 110 390 190"
+  expect settings(tab) == to_mars_later
 }

@@ -1,3 +1,5 @@
+import ./routes { plan_of, to_mars_on_day_40 }
+
 test "a look has each day of a toss, and only goes farther after a delivery" (
   parcel: Parcel,
   plan: Plan,
@@ -11,7 +13,7 @@ test "a look has each day of a toss, and only goes farther after a delivery" (
 }
 
 test "a look goes from the leaving day to the line's end, past a delivery on day 769" {
-  plan = Plan { speed: 500, heading: 30, tilt: 35, opens: 20, folds: 600, leaves: 40 }
+  plan = plan_of(to_mars_on_day_40)
   pencil = Pencil(:marmalade, plan)
   expect [0, 729, 1420, 1421].map(days => pencil.look(days).day) == [40, 769, 1460, 1460]
   expect [39, 40, 769, 1461].map(day => pencil.days_to(day)) == [0, 0, 729, 1420]

@@ -1,8 +1,6 @@
-import ./plan { Plan }
+import ./routes { express_route, plan_of, to_mars_on_day_40 }
 
-fn to_venus() -> Playback {
-  Playback(Voyage(:ice, Plan { speed: 800, heading: 150, tilt: -40, opens: 0, folds: 230 }))
-}
+fn to_venus() -> Playback { Playback(Voyage(:ice, plan_of(express_route(:ice)))) }
 
 test "a second of playback is as long as its speed says" {
   var playback = to_venus()
@@ -30,7 +28,7 @@ test "the label outlasts a rewind" {
 }
 
 test "the clock starts on the leaving day, and can't be wound back before it" (day: Int) {
-  plan = Plan { speed: 500, heading: 30, tilt: 35, opens: 20, folds: 600, leaves: 40 }
+  plan = plan_of(to_mars_on_day_40)
   var playback = Playback(Voyage(:marmalade, plan))
   expect playback.time() == 40.0
   playback.seek(day)

@@ -1,7 +1,9 @@
+// Links that have been sent depend on their spelling, so most addresses here are written out.
 import test_tabs { BrowserTab, css, open_tab }
 
 import ./helpers { pick, set_plan, settings, text_of, toss_and_skip }
 import ./parcels { Parcel }
+import ./routes { link_to }
 
 with test_tabs
 
@@ -72,7 +74,7 @@ test "each parcel's copied link opens as it was set, untouched or at either end 
 
 test "a Mercury link can have each setting at its limit" {
   plan = each("3000 -180 -80 0 1095", "0 180 80 1095 1095")
-  expect suitcase(open_tab("/?toss=sun_hat_{plan.replace(" ", "_")}")) == "Mercury: {plan}"
+  expect suitcase(open_tab(link_to(:sun_hat, plan))) == "Mercury: {plan}"
 }
 
 test "a link leaves the stamp and the logbook that have been earned" {

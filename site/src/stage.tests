@@ -2,8 +2,9 @@ import test_tabs { BrowserTab, css, open_tab, wait }
 
 import ./helpers {
   day_slider, enter, is_at, pick, place_of, read_point, set_plan, settings, slide_to, text_of,
-  to_mars, toss_and_skip,
+  toss_and_skip,
 }
+import ./routes { from_the_shade, into_the_sun, link_to, to_mars, to_mars_on_day_40 }
 
 with test_tabs
 
@@ -107,7 +108,7 @@ test "the pencil line and the trail both color the one crossing of the Earth's s
 }
 
 test "a toss and its replay start on the leaving day, and the timer counts from there" {
-  tab = open_tab("/?toss=marmalade_500_30_35_20_600_40")
+  tab = open_tab(link_to(:marmalade, to_mars_on_day_40))
   tab.click("Toss the suitcase")
   expect day(tab) == 40 and place_of(tab, ".traveler") == place_of(tab, ".world.station")
   for (when, words) in [
@@ -160,7 +161,7 @@ test "looking ahead finds a window and records nothing, and the toss ends just w
     expect tab.has_text(css(".logbook"), "will be kept here")
   }
 
-  expect settings(tab) == "500 30 35 20 600 40" and tab.stored(:local, "suitcases") == saved
+  expect settings(tab) == to_mars_on_day_40 and tab.stored(:local, "suitcases") == saved
   expect tab.stored(:local, "histories") is none and tab.count(css(".penciled")) == 1
 
   tab.click("Toss the suitcase")
@@ -170,7 +171,7 @@ test "looking ahead finds a window and records nothing, and the toss ends just w
 }
 
 test "a toss that leaves under the Parasol is in shadow, both looking ahead and in flight" {
-  tab = open_tab("/?toss=comb_0_0_35_0_500_183")
+  tab = open_tab(link_to(:comb, from_the_shade))
   for is_tossed in [false, true] {
     if is_tossed { tab.click("Toss the suitcase") }
     expect day(tab) == 183 and text_of(tab, ".light-now") == "In shadow, no push"
@@ -185,7 +186,7 @@ test "a toss that leaves under the Parasol is in shadow, both looking ahead and 
 }
 
 test "the look stops at the line's end, and stays as far ahead until another parcel is picked" {
-  tab = open_tab("/?toss=sun_hat_2200_150_-40_50_1095_100")
+  tab = open_tab(link_to(:sun_hat, into_the_sun))
 
   // This moves the test to Chromium, whose slider would drop a day that was set before its limits.
   _ = tab.bounding_box(day_slider)
@@ -205,7 +206,7 @@ test "the look stops at the line's end, and stays as far ahead until another par
 }
 
 test "the look survives a toss, and goes back to the leaving day with a link or a reload" {
-  address = "/?toss=marmalade_500_30_35_20_600_40"
+  address = link_to(:marmalade, to_mars_on_day_40)
   tab = open_tab(address)
   slide_to(tab, 340)
   toss_and_skip(tab)
@@ -218,7 +219,7 @@ test "the look survives a toss, and goes back to the leaving day with a link or 
 }
 
 test "after a toss, looking leaves its papers alone, and Play and Skip go back to it" {
-  tab = open_tab("/?toss=marmalade_500_30_35_20_600_40")
+  tab = open_tab(link_to(:marmalade, to_mars_on_day_40))
   toss_and_skip(tab)
   papers = ".entry, .postmark, .stamp small, tbody td, .remark"
   (before, earned) = (text_of(tab, papers), tab.stored(:local, "histories"))

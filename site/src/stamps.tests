@@ -1,9 +1,7 @@
 import test_tabs { css, open_tab, wait }
 
-import ./helpers {
-  cells, cells_under, enter, pick, set_plan, settings, text_of, to_mars, to_mars_express,
-  toss_and_skip,
-}
+import ./helpers { cells, cells_under, enter, pick, set_plan, settings, text_of, toss_and_skip }
+import ./routes { express_route, to_mars, to_mars_on_day_40 }
 
 with test_tabs
 
@@ -23,7 +21,7 @@ test "a stamp keeps the earliest delivery, and a reload keeps it and the last to
   tab = open_tab("/")
   for (plan, stamp) in [
     (to_mars, "✓ Day 732"),
-    (to_mars_express, "★ Day 638"),
+    (express_route(:marmalade), "★ Day 638"),
     (to_mars, "★ Day 638"),
     ("0 0 0 0 0", "★ Day 638"),
   ] {
@@ -84,13 +82,13 @@ test "stamps, rows and settings that were saved without a leaving day all leave 
   tab.reload()
   expect settings(tab) == "500 30 35 20 600" and not tab.is_visible(unreadable)
   pick(tab, "Mercury")
-  expect settings(tab) == "2200 150 -40 50 530"
+  expect settings(tab) == express_route(:sun_hat)
     and text_of(tab, ".stamp.express small") == "★ Day 542"
   expect text_of(tab, "tbody td")
     == "No. 1 | Express | 2200 m/s at 150° | day 0 | -40° | 50 to 530 days | 2.2 million km | 1.12 km/s | 542 | Use again"
   enter(tab, "Leaves day", "100")
   tab.click("Use again: toss 1")
-  expect settings(tab) == "2200 150 -40 50 530"
+  expect settings(tab) == express_route(:sun_hat)
 }
 
 test "saves from before the switch open in kilometers with no warning, and can be read in miles" {
@@ -98,7 +96,7 @@ test "saves from before the switch open in kilometers with no warning, and can b
   tab.store(:local, "histories", old_histories)
   tab.store(:local, "suitcases", old_suitcases.replace("600}", "600,\"leaves\":40}"))
   tab.reload()
-  expect settings(tab) == "500 30 35 20 600 40" and tab.count(css(".warning, .toast")) == 0
+  expect settings(tab) == to_mars_on_day_40 and tab.count(css(".warning, .toast")) == 0
   pick(tab, "Mercury")
   figures = ".stamp.express small, {cells_under("Closest")}, {cells_under("Speed")}"
   expect text_of(tab, figures) == "★ Day 542 | 2.2 million km | 1.12 km/s"
@@ -108,7 +106,7 @@ test "saves from before the switch open in kilometers with no warning, and can b
 
 test "a stamp keeps the earliest day of the calendar, and not the shortest flight" {
   tab = open_tab("/")
-  for plan in [to_mars, "500 30 35 20 600 40"] {
+  for plan in [to_mars, to_mars_on_day_40] {
     set_plan(tab, plan)
     toss_and_skip(tab)
   }
@@ -133,7 +131,7 @@ test "two tabs that fly at the same time both earn their stamps" {
   (first, second) = (open_tab("/"), open_tab("/"))
   set_plan(first, to_mars)
   pick(second, "Venus")
-  set_plan(second, "800 150 -40 0 230")
+  set_plan(second, express_route(:ice))
   for tab in [first, second] {
     tab.click("3 yr")
     tab.click("Toss the suitcase")

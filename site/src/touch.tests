@@ -1,14 +1,13 @@
 import test_tabs { BrowserTab, css }
 
 import ./helpers { cells, cells_under, day_slider, fields, open_screen, settings, text_of }
+import ./routes { link_to, to_mars_later }
 
 with test_tabs
 
-const express = "3000 30 50 110 390 190"
-
-fn open_phone(plan: Str) -> BrowserTab {
+fn open_phone(route: Str) -> BrowserTab {
   tab = open_screen(390, 800, has_touch: true)
-  tab.visit("/?toss=marmalade_{plan.replace(" ", "_")}")
+  tab.visit(link_to(:marmalade, route))
   tab.click(css(".toast button"))
   tab
 }
@@ -61,14 +60,14 @@ const sliders = [
 
 test "a swipe up from the middle of each slider scrolls, and the toss is still Express" {
   set_time_limit(120s)
-  tab = open_phone(express)
+  tab = open_phone(to_mars_later)
   for slider in sliders {
     expect swipe(tab, slider, tab.bounding_box(slider).width / 2.0, right: 0.0, up: 150.0) > 0.0
   }
 
-  expect settings(tab) == express
+  expect settings(tab) == to_mars_later
   tab.reload()
-  expect settings(tab) == express
+  expect settings(tab) == to_mars_later
   tap_toss_and_skip(tab)
   expect text_of(tab, ".entry, .postmark")
     == "5.8 million km, day 422 | 2.39 km/s | Day 422 | Express"
@@ -76,10 +75,10 @@ test "a swipe up from the middle of each slider scrolls, and the toss is still E
 
 test "a swipe up from a thumb scrolls even if it drifts, and a sideways drag sets it" {
   set_time_limit(120s)
-  tab = open_phone(express)
+  tab = open_phone(to_mars_later)
   slider = "Leaves day slider"
   expect swipe(tab, slider, thumb(tab, slider) + 5.0, right: 6.0, up: 200.0) > 0.0
-  expect settings(tab) == express
+  expect settings(tab) == to_mars_later
   drag_thumb(tab, slider, to: "800")
   expect settings(tab) == "3000 30 50 110 390 800"
 }
@@ -95,7 +94,7 @@ fn everything(tab: BrowserTab) -> (Text, Text?, Text?) {
 
 test "a swipe up or down from anywhere on any slider scrolls, and changes nothing" {
   set_time_limit(120s)
-  tab = open_phone(express)
+  tab = open_phone(to_mars_later)
   expect tab.count(css("input[type=range]")) == sliders.size
   slider = each(sliders)
   before = everything(tab)
@@ -116,7 +115,7 @@ test "a swipe up or down from anywhere on any slider scrolls, and changes nothin
 
 test "a swipe from the day slider doesn't end a flight" {
   set_time_limit(120s)
-  tab = open_phone(express)
+  tab = open_phone(to_mars_later)
   tab.tap("Toss the suitcase")
   tab.tap("Pause")
   before = tab.screen()
@@ -127,11 +126,11 @@ test "a swipe from the day slider doesn't end a flight" {
 
 test "a tap leaves a slider alone, and the keys and mouse work after any touch" {
   set_time_limit(120s)
-  tab = open_phone(express)
+  tab = open_phone(to_mars_later)
   slider = "Leaves day slider"
   tab.finger_down(slider, place_on(tab, slider, "600"), 11.0)
   if each(false, true) { tab.cancel_touch() } else { tab.finger_up() }
-  expect settings(tab) == express
+  expect settings(tab) == to_mars_later
   tab.press_in(slider, "right")
   expect tab.value("Leaves day") == "191"
   tab.click(slider)
@@ -150,7 +149,7 @@ test "a drag replaces a number that was typed, and its day is the one that's tos
   tab = open_phone("3000 30 50 110 390")
   tap_and_type(tab, "Leaves day", "100")
   drag_thumb(tab, "Leaves day slider", to: "190")
-  expect settings(tab) == express
+  expect settings(tab) == to_mars_later
   tap_toss_and_skip(tab)
   expect text_of(tab, ".entry, .postmark, {cells_under("Left on")}")
     == "5.8 million km, day 422 | 2.39 km/s | Day 422 | Express | day 190"
@@ -210,7 +209,7 @@ test "whatever a finger drags next, a typed number counts just as if it had been
 
 test "a swipe neither enters a typed number nor loses it" {
   set_time_limit(120s)
-  tab = open_phone(express)
+  tab = open_phone(to_mars_later)
   tap_and_type(tab, "Leaves day", "100")
   before = everything(tab)
   expect swipe(tab, "Leaves day slider", 200.0, right: 0.0, up: 120.0) > 0.0

@@ -1,8 +1,10 @@
 import test_tabs { css, open_tab, wait }
 
-import ./helpers {
-  is_at, pick, place_of, set_plan, slide_to, text_of, to_mars, to_mars_early, to_mars_express,
-  toss_and_skip,
+import ./helpers { is_at, pick, place_of, set_plan, slide_to, text_of, toss_and_skip }
+import ./parcels { Parcel }
+import ./routes {
+  express_route, link_to, to_mars, to_mars_early, to_mars_on_day_40, to_mercury_still_nearing,
+  to_venus_a_day_late, to_venus_just_in_time, to_venus_on_day_550,
 }
 
 with test_tabs
@@ -64,7 +66,7 @@ test "nor is it changed by new speeds, a rewind or a hidden tab on the way" {
 
 test "each ending has its postmark" {
   (plan, marks) = each(
-    (to_mars_express, "✓ | ✓ | Express"),
+    (express_route(:marmalade), "✓ | ✓ | Express"),
     ("2000 -90 35 100 800", "✓ | ✗ | Too fast"),
     ("0 0 -35 0 1460", "✗ | ✗ | Scorched"),
     ("3000 0 35 0 1460", "✗ | ✗ | Lost"),
@@ -88,7 +90,7 @@ test "a fast flyby before a delivery is the closest approach, but not the arriva
 const on_express_day = "10.0 million km, day 650 | 0.69 km/s | Day 650 | Express"
 
 test "a wait that has begun in time for gold ends on the express day, and so does the voyage" {
-  tab = open_tab("/?toss=marmalade_2350_105_29_17_1110")
+  tab = open_tab(link_to(:marmalade, to_mars_early))
   toss_and_skip(tab)
   expect text_of(tab, ".entry, .postmark") == on_express_day
   expect text_of(tab, ".calendar b, .gauge b") == "Day 650 | 10.0 million km | 0.69 km/s"
@@ -121,15 +123,22 @@ test "a wait ends on the express day at every playback speed" {
 }
 
 test "the express day is the last on which being close and gentle earns gold" {
-  (code, expected) = each(
-    // This is first close and gentle on day 270, and the next on day 271.
-    ("ice_850_155_-44_0_280", "8.3 million km, day 270 | 1.98 km/s | Day 270 | Express"),
-    ("ice_940_147_-43_0_260", "4.4 million km, day 313 | 0.92 km/s | Day 313 | Delivered"),
-    // This is still drawing nearer on its express day, and the next has stopped by then.
-    ("sun_hat_2210_144_-40_30_550", "0.7 million km, day 600 | 0.96 km/s | Day 600 | Express"),
-    ("marmalade_2200_90_40_40_550", "8.3 million km, day 638 | 0.67 km/s | Day 638 | Express"),
+  (parcel, route, expected) = each(
+    (Parcel.ice, to_venus_just_in_time, "8.3 million km, day 270 | 1.98 km/s | Day 270 | Express"),
+    (Parcel.ice, to_venus_a_day_late, "4.4 million km, day 313 | 0.92 km/s | Day 313 | Delivered"),
+    (
+      Parcel.sun_hat,
+      to_mercury_still_nearing,
+      "0.7 million km, day 600 | 0.96 km/s | Day 600 | Express",
+    ),
+    // This has stopped drawing nearer by its express day.
+    (
+      Parcel.marmalade,
+      express_route(:marmalade),
+      "8.3 million km, day 638 | 0.67 km/s | Day 638 | Express",
+    ),
   )
-  tab = open_tab("/?toss={code}")
+  tab = open_tab(link_to(parcel, route))
   toss_and_skip(tab)
   expect text_of(tab, ".entry, .postmark") == expected
 }
@@ -140,7 +149,7 @@ test "a route that misses on day 0 is delivered after a wait, at every speed and
   expect text_of(tab, ".entry, .postmark")
     == "25.9 million km, day 1195 | 2.21 km/s | Not delivered | Too far"
 
-  tab.visit("/?toss=marmalade_500_30_35_20_600_40")
+  tab.visit(link_to(:marmalade, to_mars_on_day_40))
   tab.set_frame_rate(4)
   tab.click("Toss the suitcase")
   tab.click(each("1 mo", "4 mo", "1 yr", "3 yr", "Skip to the end"))
@@ -151,7 +160,7 @@ test "a route that misses on day 0 is delivered after a wait, at every speed and
 }
 
 test "waiting uses up the calendar, so a short flight can be too late for gold" {
-  tab = open_tab("/?toss=ice_500_150_-35_20_1095_550")
+  tab = open_tab(link_to(:ice, to_venus_on_day_550))
   expect tab.texts(css(".pin")).has("opens") and not tab.texts(css(".pin")).has("folds")
   toss_and_skip(tab)
   expect text_of(tab, ".entry").starts_with("8.6 million km, day 811 |")

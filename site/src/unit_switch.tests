@@ -3,10 +3,9 @@ import test_tabs { BrowserTab, css, open_tab, wait }
 import ./helpers {
   cells, cells_under, enter, pick, set_plan, settings, slide_to, text_of, toss_and_skip,
 }
+import ./routes { express_route, link_to, to_mars_later }
 
 with test_tabs
-
-const to_mars_later = "3000 30 50 110 390 190"
 
 fn pressed(tab: BrowserTab) -> Text { text_of(tab, ".extras [aria-pressed=true]") }
 
@@ -109,7 +108,7 @@ test "the clerk speaks in miles, but gives a throw in m/s" {
 }
 
 test "a reload keeps the choice, and a link neither carries it nor changes it" {
-  address = "/?toss=comb_3000_15_22_50_590"
+  address = link_to(:comb, express_route(:comb))
   tab = open_in_miles()
   tab.reload()
   expect pressed(tab) == "miles"

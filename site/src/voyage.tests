@@ -1,17 +1,13 @@
 import ./reference { body_at }
-
-table express_route(parcel: Parcel) -> Plan {
-  :marmalade => Plan { speed: 2200, heading: 90, tilt: 40, opens: 40, folds: 550 }
-  :ice       => Plan { speed: 800, heading: 150, tilt: -40, opens: 0, folds: 230 }
-  :sun_hat   => Plan { speed: 2200, heading: 150, tilt: -40, opens: 50, folds: 530 }
-  :glove     => Plan { speed: 3000, heading: 5, tilt: -8, opens: 220, folds: 620 }
-  :comb      => Plan { speed: 3000, heading: 15, tilt: 22, opens: 50, folds: 590 }
-  :cake      => Plan { speed: 2200, heading: 30, tilt: 40, opens: 70, folds: 2040 }
+import ./routes {
+  express_route, from_the_shade, into_the_sun, plan_of, to_mars, to_mars_early, to_mars_later,
+  to_mars_on_day_40, to_mercury_still_nearing, to_venus_a_day_late, to_venus_just_in_time,
+  to_venus_on_day_550,
 }
 
 test "every parcel can be delivered by its express day" {
   parcel = each(Parcel.all)
-  voyage = Voyage(parcel, express_route(parcel))
+  voyage = Voyage(parcel, plan_of(express_route(parcel)))
   expect voyage.is_delivered() and voyage.label.arrival_day <= parcel.express_day
   expect voyage.last_day() == voyage.label.arrival_day
 }
@@ -46,17 +42,17 @@ fn compare_with_reference(parcel: Parcel, plan: Plan) {
 
 test "each parcel's first plan and express route agree with the reference" {
   parcel = each(Parcel.all)
-  compare_with_reference(parcel, each(parcels.first_plan(parcel), express_route(parcel)))
+  compare_with_reference(parcel, each(parcels.first_plan(parcel), plan_of(express_route(parcel))))
 }
 
 test "waits that begin before, on and after the express day agree with the reference" {
   (parcel, plan, day) = each(
-    (Parcel.marmalade, Plan { speed: 2350, heading: 105, tilt: 29, opens: 17, folds: 1110 }, 650),
-    (Parcel.marmalade, Plan { speed: 800, heading: 60, tilt: 35, opens: 70, folds: 650 }, 650),
-    (Parcel.marmalade, Plan { speed: 800, heading: 60, tilt: 35, opens: 65, folds: 650 }, 732),
-    (Parcel.ice, Plan { speed: 850, heading: 155, tilt: -44, opens: 0, folds: 280 }, 270),
-    (Parcel.ice, Plan { speed: 940, heading: 147, tilt: -43, opens: 0, folds: 260 }, 313),
-    (Parcel.sun_hat, Plan { speed: 2210, heading: 144, tilt: -40, opens: 30, folds: 550 }, 600),
+    (Parcel.marmalade, plan_of(to_mars_early), 650),
+    (Parcel.marmalade, plan_of("800 60 35 70 650"), 650),
+    (Parcel.marmalade, plan_of(to_mars), 732),
+    (Parcel.ice, plan_of(to_venus_just_in_time), 270),
+    (Parcel.ice, plan_of(to_venus_a_day_late), 313),
+    (Parcel.sun_hat, plan_of(to_mercury_still_nearing), 600),
   )
   expect Voyage(parcel, plan).last_day() == day
   compare_with_reference(parcel, plan)
@@ -93,7 +89,7 @@ test "each day of any flight has the reference's shadows, push and gravity" (
 }
 
 test "so does each day of a dive into the sun that leaves late" {
-  plan = Plan { speed: 2200, heading: 150, tilt: -40, opens: 50, folds: 1095, leaves: 100 }
+  plan = plan_of(into_the_sun)
   expect Voyage(:sun_hat, plan).outcome() == :scorched and Voyage(:sun_hat, plan).last_day() == 802
   compare_each_day(:sun_hat, plan)
 }
@@ -140,7 +136,7 @@ test "a voyage that dives into the sun ends there" {
 }
 
 test "between two days the suitcase is between their positions" {
-  voyage = Voyage(:ice, express_route(:ice))
+  voyage = Voyage(:ice, plan_of(express_route(:ice)))
   expect voyage.position(7.0) == voyage.log[7].position
   expect (voyage.position(7.5) * 2.0 - voyage.log[7].position - voyage.log[8].position).length()
     < 1e-12
@@ -173,19 +169,18 @@ test "a toss that leaves on day 0 flies exactly as it always has" {
   parcel = each(Parcel.all)
   (first, express) = old_fingerprints(parcel)
   expect fingerprint(Voyage(parcel, parcels.first_plan(parcel))) == first
-  expect fingerprint(Voyage(parcel, express_route(parcel))) == express
+  expect fingerprint(Voyage(parcel, plan_of(express_route(parcel)))) == express
 }
 
 test "tosses that wait agree with the reference, and end on a day of the calendar" {
-  (parcel, route, leaves, outcome, day) = each(
-    (Parcel.marmalade, (500, 30, 35, 20, 600), 40, Outcome.delivered, 769),
-    (Parcel.marmalade, (3000, 30, 50, 110, 390), 190, Outcome.express, 422),
-    (Parcel.ice, (500, 150, -35, 20, 1095), 550, Outcome.delivered, 811),
-    (Parcel.ice, (0, 0, 0, 0, 0), 800, Outcome.too_far, 1095),
-    (Parcel.comb, (0, 0, 35, 0, 500), 183, Outcome.too_far, 2555),
+  (parcel, route, outcome, day) = each(
+    (Parcel.marmalade, to_mars_on_day_40, Outcome.delivered, 769),
+    (Parcel.marmalade, to_mars_later, Outcome.express, 422),
+    (Parcel.ice, to_venus_on_day_550, Outcome.delivered, 811),
+    (Parcel.ice, "0 0 0 0 0 800", Outcome.too_far, 1095),
+    (Parcel.comb, from_the_shade, Outcome.too_far, 2555),
   )
-  (speed, heading, tilt, opens, folds) = route
-  plan = Plan { speed, heading, tilt, opens, folds, leaves }
+  plan = plan_of(route)
   expect Voyage(parcel, plan).outcome() == outcome and Voyage(parcel, plan).last_day() == day
   compare_with_reference(parcel, plan)
 }
