@@ -5,6 +5,16 @@ import ./routes { to_mars }
 
 with test_tabs
 
+test "the keys toss, pause and skip, and a second T doesn't toss twice" {
+  tab = open_tab("/")
+  for key in ["p", "s"] { tab.press(key) }
+  expect tab.is_visible("At the station")
+  for key in ["t", "p", "t"] { tab.press(key) }
+  expect tab.is_visible("Play") and tab.is_visible("Locked, and in flight")
+  tab.press("s")
+  expect tab.is_visible("Day 1460") and tab.count(css("tbody tr")) == 1
+}
+
 test "holding T makes one toss, and leaves its label to be read" {
   tab = open_tab("/")
   tab.set_frame_rate(8)
@@ -44,6 +54,14 @@ test "T brings the chart into view, as the button does" {
   expect tab.bounding_box(css(".chart")).y < -200.0
   tab.press("t")
   expect -1.0 < tab.bounding_box(css(".chart")).y < 100.0
+}
+
+test "the handbook opens and closes" {
+  tab = open_tab("/")
+  tab.click("How to play")
+  expect tab.count(css("dialog")) == 1
+  tab.click("Back to the station")
+  expect tab.count(css("dialog")) == 0
 }
 
 test "the handbook says how to find a launch window" {

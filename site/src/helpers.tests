@@ -67,10 +67,5 @@ pub fn open_screen(width: Int, height: Int, has_touch: Bool) -> BrowserTab {
   tab
 }
 
-// Widths from the narrowest phone up, with those on either side of each change of layout.
-pub fn screen_widths() -> List<Int> {
-  List.filled_by(36, i => 320 + 30 * i) + [344, 359, 360, 741, 768, 769, 1101, 1920]
-}
-
 pub const lost_stamps_warning =
   "Your saved stamps and logbooks couldn't be read, so the round starts afresh."

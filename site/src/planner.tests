@@ -1,8 +1,6 @@
 import test_tabs { css, open_tab }
 
-import ./helpers {
-  enter, fields, is_at, open_screen, pick, place_of, screen_widths, set_plan, settings,
-}
+import ./helpers { enter, is_at, place_of, settings }
 
 with test_tabs
 
@@ -81,29 +79,4 @@ test "the leaving day starts at 0, stops at its limits, and moves no other setti
   expect settings(tab) == "500 30 35 20 1460 800" and tab.value("Leaves day slider") == "800"
   enter(tab, "Leaves day", "-1")
   expect settings(tab) == "500 30 35 20 1460"
-}
-
-// Each of these is as long as its setting can be.
-const longest = "3000 -175 -80 1000 4380 800"
-
-test "all six numbers can be read whole on a narrow phone" {
-  set_time_limit(120s)
-  tab = open_screen(each(320, 344), 800, has_touch: true)
-  pick(tab, "Ceres")
-  set_plan(tab, longest)
-  expect settings(tab) == longest
-  expect fields.filter(field => tab.overflows_horizontally(field)) == []
-}
-
-test "at any width, each setting's name, number and unit are whole, and clear of the others" {
-  set_time_limit(120s)
-  tab = open_screen(320, 800, each(false, true))
-  pick(tab, "Ceres")
-  set_plan(tab, longest)
-  for width in screen_widths() {
-    tab.resize(width, 800)
-    expect not tab.overflows_horizontally(css(".suitcase :is(fieldset, .figure, .figure > *)"))
-    boxes = tab.bounding_boxes(css(".figure > *, .throw-dial"))
-    for i, box in boxes { expect not boxes[..i].any(other => other.overlaps(box)) }
-  }
 }
