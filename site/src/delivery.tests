@@ -5,7 +5,7 @@ fn judged(days: [(Size, Size)], express_day: Int = 100) -> (Verdict, Int, Int) {
   (label.verdict, label.arrival_day, label.closest_day)
 }
 
-test "both limits may be met exactly" {
+test "a pass that meets both limits exactly is a delivery" {
   expect judged([(10, 5)]) == (:delivered, 0, 0)
   expect judged([(11, 5)]) == (:too_far, 0, 0)
   expect judged([(10, 6)]) == (:too_fast, 0, 0)
@@ -20,7 +20,7 @@ test "the parcel is taken at the nearest point of its first good pass" {
   expect judged([(9, 1), (9, 1), (1, 1)]) == (:delivered, 0, 0)
 }
 
-test "the recipient doesn't wait until it's going too fast" {
+test "the recipient doesn't wait until the suitcase is going too fast" {
   expect judged([(9, 4), (7, 5), (3, 6)]) == (:delivered, 1, 1)
 }
 

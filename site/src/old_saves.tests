@@ -12,7 +12,7 @@ const late_toss =
     + `"label":{"verdict":"delivered","arrival_day":675,"arrival":{"km":9855746,"mps":781},`
     + `"closest_day":675,"closest":{"km":9855746,"mps":781}},"outcome":"delivered"}`
 
-test "a toss that was saved under the old rule stays as it was, and earns gold if it's made again" {
+test "a saved toss that waited past its express day stays as it was, and earns gold if it's remade" {
   tab = open_tab("/")
   tab.store(
     :local,

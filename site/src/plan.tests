@@ -8,7 +8,7 @@ test "a setting stops at its limit, and a heading goes round" {
   expect usual.changed(:heading, 180, 1000) == Plan { ..usual, heading: 180 }
 }
 
-test "either day pushes the other ahead of it" {
+test "either end of the timer pushes the other ahead of it" {
   expect usual.changed(:opens, 600, 1000) == Plan { ..usual, opens: 600, folds: 600 }
   expect usual.changed(:folds, 50, 1000) == Plan { ..usual, opens: 50, folds: 50 }
 }

@@ -33,7 +33,7 @@ test "the sail can't be set to fold before it opens" {
   expect settings(tab) == "500 30 35 800 800" and tab.count(css(".pin")) == 0
 }
 
-test "both days move together" {
+test "Both later and Both earlier move the two ends of the timer together" {
   tab = open_tab("/")
   tab.click("Both later")
   expect settings(tab) == "500 30 35 30 530"
@@ -55,7 +55,7 @@ test "the pencil line shows where the sail would fold, and warns of a mishap" {
   expect tab.texts(css(".pin")) == ["opens", "scorched"]
 }
 
-test "moving one thumb leaves the other day alone, even between the slider's steps" {
+test "moving one of the timer's thumbs leaves the other alone, even between the slider's steps" {
   tab = open_tab("/")
   enter(tab, "Opens after", "23")
   tab.type("Folding slider", "700")

@@ -21,7 +21,7 @@ test "the label gives the terms, and is blank until the voyage ends" {
     and tab.texts(css(".entry")).all(it => it.is_empty())
 }
 
-// voyage.tests checks the figures of these two voyages against a separate integration.
+// voyage.tests checks this voyage's figures against a separate integration.
 test "a miss records its closest approach, and the clerk says where Mars was" {
   tab = open_tab("/")
   toss_and_skip(tab)
@@ -31,7 +31,7 @@ test "a miss records its closest approach, and the clerk says where Mars was" {
     == "At the closest approach, Mars was 1° ahead and 23 million km farther from the sun."
 }
 
-// The speed is 1,953 m/s, and is rounded up.
+// This is the label for `to_mars`, whose speed of 1,953 m/s is rounded up.
 const delivered = "10.4 million km, day 732 | 1.96 km/s | Day 732"
 
 test "the arrival day is the same at every speed and frame rate" {
@@ -46,7 +46,7 @@ test "the arrival day is the same at every speed and frame rate" {
   expect text_of(tab, ".mark, .postmark") == "✓ | ✓ | Delivered"
 }
 
-test "nor is it changed by new speeds, a rewind or a hidden tab on the way" {
+test "new speeds, a rewind or a hidden tab on the way don't change the arrival day" {
   tab = open_tab("/")
   set_plan(tab, to_mars)
   tab.click("Toss the suitcase")

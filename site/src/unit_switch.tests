@@ -67,7 +67,7 @@ test "a pass at the edge of a limit reads as it was judged, on the label, gauges
   expect text_of(tab, ".gauge:first-child b, {cells_under("Closest")}") == "{miles} | {miles}"
 }
 
-test "a flip in flight rewrites the gauges, and the flight goes on as it was" {
+test "a change of units in flight rewrites the gauges, and the flight goes on as it was" {
   tab = open_tab("/")
   tab.set_frame_rate(8)
   set_plan(tab, to_mars_later)
@@ -107,7 +107,7 @@ test "the clerk speaks in miles, but gives a throw in m/s" {
   }
 }
 
-test "a reload keeps the choice, and a link neither carries it nor changes it" {
+test "a reload keeps the choice of units, and a link neither carries it nor changes it" {
   address = link_to(:comb, express_route(:comb))
   tab = open_in_miles()
   tab.reload()
@@ -127,7 +127,7 @@ test "a reload keeps the choice, and a link neither carries it nor changes it" {
   }
 }
 
-test "a flip saves nothing but the choice, and leaves a look where it is" {
+test "a change of units saves nothing else, and leaves a look where it is" {
   tab = open_tab("/")
   set_plan(tab, to_mars_later)
   toss_and_skip(tab)
@@ -139,7 +139,7 @@ test "a flip saves nothing but the choice, and leaves a look where it is" {
   expect text_of(tab, ".calendar b") == "Day 300" and settings(tab) == "3000 30 40 110 390 190"
 }
 
-test "open tabs share the latest choice, and another tab's toss doesn't undo it" {
+test "open tabs share the latest choice of units, and another tab's toss doesn't undo it" {
   (first, second) = (open_tab("/"), open_tab("/"))
   second.click("Toss the suitcase")
   first.click("miles")
@@ -169,7 +169,7 @@ test "the switch works when the browser can't save it" {
   expect pressed(tab) == "miles" and tab.is_visible("at most 5,590 mph")
 }
 
-test "a saved choice that can't be read means kilometers, and costs nothing else" {
+test "a saved choice of units that can't be read means kilometers, and costs nothing else" {
   tab = open_in_miles()
   set_plan(tab, to_mars_later)
   toss_and_skip(tab)

@@ -88,7 +88,7 @@ test "each day of any flight has the reference's shadows, push and gravity" (
   compare_each_day(parcel, plan)
 }
 
-test "so does each day of a dive into the sun that leaves late" {
+test "each day of a late dive into the sun has the reference's shadows, push and gravity" {
   plan = plan_of(into_the_sun)
   expect Voyage(:sun_hat, plan).outcome() == :scorched and Voyage(:sun_hat, plan).last_day() == 802
   compare_each_day(:sun_hat, plan)
@@ -165,7 +165,7 @@ table old_fingerprints(parcel: Parcel) -> (u64, u64) {
   :cake      => (13645016552697221131, 3690731351895525496)
 }
 
-test "a toss that leaves on day 0 flies exactly as it always has" {
+test "links that leave on day 0 keep their flights, to the last bit" {
   parcel = each(Parcel.all)
   (first, express) = old_fingerprints(parcel)
   expect fingerprint(Voyage(parcel, parcels.first_plan(parcel))) == first
