@@ -1,7 +1,7 @@
 import test_tabs { css, open_tab, wait }
 
-import ./helpers { cells_under, enter, set_plan, settings, text_of, toss_and_skip }
-import ./routes { to_mars, to_mars_later }
+import ./helpers { cells, cells_under, enter, set_plan, settings, text_of, toss_and_skip }
+import ./routes { express_route, to_mars, to_mars_later }
 
 with test_tabs
 
@@ -43,4 +43,22 @@ test "the leaving day is in the logbook, is kept through a reload, and can be us
     == "No. 1 | Express | 3000 m/s at 30° | day 190 | 50° | 110 to 390 days | 5.8 million km | 2.39 km/s | 422 | Use again"
   tab.click("Use again: toss 1")
   expect settings(tab) == to_mars_later
+}
+
+test "a heading sorts the rows both ways, and Use again still sets its own row's toss" {
+  tab = open_tab("/")
+  tab.resize(1280, 800)
+  for route in [to_mars, "500 30 35 20 520", express_route(:marmalade)] {
+    set_plan(tab, route)
+    toss_and_skip(tab)
+  }
+
+  tab.click("Closest")
+  expect cells(tab, ["Toss", "Closest"])
+    == "No. 3 | 8.3 million km | No. 1 | 10.4 million km | No. 2 | 23.1 million km"
+  tab.click("Closest")
+  expect cells(tab, ["Toss", "Closest"])
+    == "No. 2 | 23.1 million km | No. 1 | 10.4 million km | No. 3 | 8.3 million km"
+  tab.click("Use again: toss 2")
+  expect settings(tab) == "500 30 35 20 520" and text_of(tab, ".stamp.express small") == "★ Day 638"
 }

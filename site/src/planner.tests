@@ -80,3 +80,12 @@ test "the leaving day starts at 0, stops at its limits, and moves no other setti
   enter(tab, "Leaves day", "-1")
   expect settings(tab) == "500 30 35 20 1460"
 }
+
+test "a direction goes round, and Both later stops short at the parcel's last day" {
+  tab = open_tab("/")
+  enter(tab, "Direction", "270")
+  enter(tab, "Folds after", "1455")
+  expect settings(tab) == "500 -90 35 20 1455"
+  tab.click("Both later")
+  expect settings(tab) == "500 -90 35 25 1460" and tab.is_disabled("Both later")
+}

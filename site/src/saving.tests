@@ -169,9 +169,12 @@ test "a damaged save doesn't stop the game" {
   tab = open_tab("/")
   tab.store(:local, "histories", "[1, 2")
   tab.reload()
+  expect tab.is_visible(lost_stamps_warning)
   set_plan(tab, to_mars)
   toss_and_skip(tab)
-  expect text_of(tab, ".stamp.delivered b") == "Mars"
+  expect text_of(tab, ".stamp.delivered b, .stamp.delivered small") == "Mars | ✓ Day 732"
+  expect not tab.is_visible(lost_stamps_warning)
+  expect tab.stored(:local, "histories.unread") == "[1, 2"
 }
 
 test "a player whose stamps can't be read is told so" {
@@ -202,4 +205,31 @@ test "a save that's cut short or from a later version shows its stamp or the war
     tab.reload()
     expect tab.count(css(".stamp.delivered")) + tab.count(css("p", text: lost_stamps_warning)) == 1
   }
+}
+
+// README.md lists the known limits. A change that lifts one takes its test away too.
+test "known limit: a toss changes the settings in another tab that has never set that parcel" {
+  (first, second) = (open_tab("/"), open_tab("/"))
+  set_plan(second, to_mars)
+  toss_and_skip(second)
+  expect settings(first) == to_mars
+}
+
+test "known limit: T in flight saves that tab's settings over newer ones from another tab" {
+  (first, second) = (open_tab("/"), open_tab("/"))
+  for key in ["t", "p"] { first.press(key) }
+  enter(second, "Tilt", "12")
+  expect settings(open_tab("/")) == "500 30 12 20 520"
+  first.press("t")
+  expect settings(open_tab("/")) == "500 30 35 20 520"
+}
+
+test "known limit: one unreadable setting resets every parcel's, with no warning" {
+  tab = open_tab(link_to(:ice, express_route(:ice)))
+  pick(tab, "Mars")
+  set_plan(tab, to_mars)
+  saved = tab.stored(:local, "suitcases") else panic("nothing was saved")
+  tab.store(:local, "suitcases", saved.replace("\"tilt\":-40", "\"tilt\":95"))
+  tab.reload()
+  expect settings(tab) == "500 30 35 20 520" and tab.count(css(".warning, .toast")) == 0
 }
