@@ -6,7 +6,7 @@ import ./voyage { Voyage }
 // A tip has to cut the shortfall to this share, or it isn't worth a toss.
 const worthwhile = 0.8
 
-pub type Tip = set(Setting, Int) | delay(Int) | start_over
+pub type Tip = set(Setting, Int) | shift_timer(Int) | start_over
 
 // These come near without delivering, so there's still something left to find.
 table almanac(parcel: Parcel) -> Plan {
@@ -36,7 +36,7 @@ pub fn Tip.applied(self, parcel: Parcel, plan: Plan) -> Plan {
   last_day = parcels.chart(parcel).last_day
   match self {
     :set(setting, value) => plan.changed(setting, value, last_day)
-    :delay(days) => plan.delayed(days, last_day)
+    :shift_timer(days) => plan.timer_shifted(days, last_day)
     :start_over => almanac(parcel)
   }
 }
@@ -59,7 +59,7 @@ fn candidates(parcel: Parcel, plan: Plan) -> Set<Tip> {
   last_day = parcels.chart(parcel).last_day
   var tips = Set<Tip>()
   for notches in [1, -1, 3, -3, 6, -6, 15, -15, 40, -40] {
-    tips.add(:delay(plan.delayed(notches * notch(:opens), last_day).opens - plan.opens))
+    tips.add(:shift_timer(plan.timer_shifted(notches * notch(:opens), last_day).opens - plan.opens))
     for setting in Setting.all {
       changed = plan.changed(setting, plan.get(setting) + notches * notch(setting), last_day)
       tips.add(:set(setting, changed.get(setting)))
@@ -88,7 +88,7 @@ pub fn Tip.words(self) -> Text {
     :set(:opens, days) => "Try opening after {days.with_noun("day", "days")}."
     :set(:folds, days) => "Try folding after {days.with_noun("day", "days")}."
     :set(:leaves, day) => "Try leaving on day {day}."
-    :delay(days) => "Try opening and folding {days.abs().with_noun("day", "days")} {if days < 0 { "earlier" } else { "later" }}."
+    :shift_timer(days) => "Try opening and folding {days.abs().with_noun("day", "days")} {if days < 0 { "earlier" } else { "later" }}."
     :start_over => "I can't see one change that helps much. Try starting from the almanac's route."
   }
 }

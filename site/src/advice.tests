@@ -35,12 +35,12 @@ test "a tip's words say just what it sets" {
     (Tip.set(:folds, 460), "Try folding after 460 days.", Plan { ..plan, folds: 460 }),
     (Tip.set(:leaves, 40), "Try leaving on day 40.", Plan { ..plan, leaves: 40 }),
     (
-      Tip.delay(30),
+      Tip.shift_timer(30),
       "Try opening and folding 30 days later.",
       Plan { ..plan, opens: 50, folds: 550 },
     ),
     (
-      Tip.delay(-1),
+      Tip.shift_timer(-1),
       "Try opening and folding 1 day earlier.",
       Plan { ..plan, opens: 19, folds: 519 },
     ),

@@ -46,7 +46,7 @@ pub live day = if @look is some(look) { look.day } else { @desk.playback?.day() 
 pub fn pick_up(chosen: Parcel) { make(:pick_up(chosen)) }
 pub fn adopt(chosen: Plan) { make(:adopt(chosen)) }
 pub fn set(setting: Setting, value: Int) { adopt(@plan.changed(setting, value, @chart.last_day)) }
-pub fn delay(days: Int) { adopt(@plan.delayed(days, @chart.last_day)) }
+pub fn shift_timer(days: Int) { adopt(@plan.timer_shifted(days, @chart.last_day)) }
 pub fn look_at(to_day: Int) { make(:look(@pencil.days_to(to_day))) }
 pub fn toss() { make(:toss) }
 pub fn set_speed(chosen: Speed) { @speed = chosen }

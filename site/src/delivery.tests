@@ -1,7 +1,8 @@
 const terms = Terms { km: 10, mps: 5 }
 
+// This judges a toss that leaves on day 0.
 fn judged(days: [(Size, Size)], express_day: Int = 100) -> (Verdict, Int, Int) {
-  label = judge(days.map(((km, mps)) => Reading { km, mps }), terms, express_day)
+  label = judge(days.map(((km, mps)) => Reading { km, mps }), 0, terms, express_day)
   (label.verdict, label.arrival_day, label.closest_day)
 }
 

@@ -1,6 +1,6 @@
 // Flies a plan, a day at a time. Nothing here knows about frames or the speed of playback.
 import ./orbit { Motion }
-import ./plan { Day, Plan }
+import ./plan { CalendarDay, Plan }
 import ./sail { Light }
 import ./shadows { Sky }
 import ./units { mps_per_au_day, sun_gravity }
@@ -13,7 +13,7 @@ pub const scorch_radius = 0.2
 const steps_a_day = 6
 
 // A suitcase that goes farther than `radius` AU from the sun is lost.
-pub data Chart { radius: F64, last_day: Day, sky: Sky = :clear }
+pub data Chart { radius: F64, last_day: CalendarDay, sky: Sky = :clear }
 
 // One day's line in the flight log. `push` is the acceleration that sunlight gave on that day.
 pub data Entry { position: Vector, velocity: Vector, light: Light, push: Vector }
@@ -64,8 +64,8 @@ pub spec fn is_flight(log: [Entry], plan: Plan, chart: Chart) -> Bool {
     and identical(log[0].position, thrown(plan).position)
     and identical(log[0].velocity, thrown(plan).velocity)
     and (every elapsed, entry in log { is_set_as_planned(entry, elapsed, plan, chart.sky) })
-    and (every day in 1..log.size { follows(log[day - 1], log[day]) })
-    and (every day in 0..log.size - 1 { chart.mishap_at(log[day].position) is none })
+    and (every elapsed in 1..log.size { follows(log[elapsed - 1], log[elapsed]) })
+    and (every elapsed in 0..log.size - 1 { chart.mishap_at(log[elapsed].position) is none })
 }
 
 // Nothing but the calendar's end or a mishap stops a flight.

@@ -6,9 +6,9 @@ import ./vector { Vector }
 
 with test_tabs
 
-fn point_on_day(tab: BrowserTab, gauge: Int, day: Int) -> Vector {
+fn point_after(tab: BrowserTab, gauge: Int, elapsed: Int) -> Vector {
   points = tab.attribute(css(".gauge:nth-child({gauge}) polyline"), "points") else ""
-  read_point(points.split(' ').list()[day])
+  read_point(points.split(' ').list()[elapsed])
 }
 
 // A separate integration gives 193.28 million km and 22.287 km/s on day 300, and 1.34 km/s on day
@@ -18,8 +18,7 @@ test "the gauges show the day's figures, and no more of the voyage than has been
   tab.click("Toss the suitcase")
   slide_to(tab, 300)
   expect text_of(tab, ".gauge b") == "193.3 million km | 22.29 km/s"
-  expect is_at(point_on_day(tab, 1, 300), 57.5, 9.1)
-    and is_at(point_on_day(tab, 2, 940), 180.3, 40.7)
+  expect is_at(point_after(tab, 1, 300), 57.5, 9.1) and is_at(point_after(tab, 2, 940), 180.3, 40.7)
   expect tab.attribute(css(".gauge:first-child .goal"), "y") == "36"
 
   slide_to(tab, 365)
@@ -36,5 +35,5 @@ test "the gauges begin on the leaving day" {
 
   marker = css(".gauge:first-child circle")
   at = read_point("{tab.attribute(marker, "cx") else ""},{tab.attribute(marker, "cy") else ""}")
-  expect is_at(point_on_day(tab, 1, 355), at.x, at.y) and at.x == 70.0
+  expect is_at(point_after(tab, 1, 355), at.x, at.y) and at.x == 70.0
 }

@@ -3,17 +3,18 @@ import ./flight { Entry }
 import ./sail { Light }
 import ./vector { Vector }
 
-// A leg ends on the day that the next one begins, so the lines join up.
+// `from` and `to` are days elapsed since the toss. A leg ends where the next one begins, so the
+// lines join up.
 pub data Leg { key from: Int, to: Int, light: Light }
 
 // No leg is more than `longest` days long.
 pub fn legs_of(log: [Entry], longest: Int) -> List<Leg> {
   var legs = List<Leg>(), from = 0
-  for day in 1..log.size {
+  for elapsed in 1..log.size {
     light = log[from].light
-    if log[day].light != light or day - from >= longest or day == log.size - 1 {
-      legs.push(Leg { from, to: day, light })
-      from = day
+    if log[elapsed].light != light or elapsed - from >= longest or elapsed == log.size - 1 {
+      legs.push(Leg { from, to: elapsed, light })
+      from = elapsed
     }
   }
 

@@ -18,8 +18,8 @@ test "any number makes a plan, which then reads back" (plan: Plan, setting: Sett
   expect plan.changed(setting, changed.get(setting), max_day) == changed
 }
 
-test "a delay moves both days, as far as the calendar allows" {
-  expect usual.delayed(10, 1000) == Plan { ..usual, opens: 110, folds: 410 }
-  expect usual.delayed(-150, 1000) == Plan { ..usual, opens: 0, folds: 300 }
-  expect usual.delayed(700, 1000) == Plan { ..usual, opens: 700, folds: 1000 }
+test "a shift moves both ends of the timer, as far as it goes" {
+  expect usual.timer_shifted(10, 1000) == Plan { ..usual, opens: 110, folds: 410 }
+  expect usual.timer_shifted(-150, 1000) == Plan { ..usual, opens: 0, folds: 300 }
+  expect usual.timer_shifted(700, 1000) == Plan { ..usual, opens: 700, folds: 1000 }
 }

@@ -7,7 +7,7 @@ import ./plan { Setting, max_throw, max_wait }
 import ./sail { max_tilt }
 import ./touch
 
-const delay_step = 10
+const days_a_shift = 10
 
 // In a small window, the chart is above the controls and may be out of sight.
 pub fn toss() {
@@ -100,14 +100,18 @@ view Timer() {
     }
   />
   <div class="ends">
-    <button class="small" disabled={courier.plan.opens == 0} on.click={courier.delay(-delay_step)}>
+    <button
+      class="small"
+      disabled={courier.plan.opens == 0}
+      on.click={courier.shift_timer(-days_a_shift)}
+    >
       "Both earlier"
     </button>
     <span class="span">{(courier.plan.folds - courier.plan.opens).with_noun("day", "days")}</span>
     <button
       class="small"
       disabled={courier.plan.folds == courier.chart.last_day}
-      on.click={courier.delay(delay_step)}
+      on.click={courier.shift_timer(days_a_shift)}
     >
       "Both later"
     </button>

@@ -40,7 +40,7 @@ test "new settings survive a reload, and leave the stamp and the logbook as they
 type Step =
   | pick(Parcel)
   | enter(Setting, u8)
-  | delay
+  | shift_timer
   | open_link(Parcel)
   | slide
   | toss
@@ -55,7 +55,7 @@ fn shuffled_steps(seed: u8) -> List<Step> {
     steps.extend([
       :pick(Parcel.all[rng.below(Parcel.all.size)]),
       :enter(Setting.all[rng.below(Setting.all.size)], u8(rng.below(256))),
-      :delay,
+      :shift_timer,
       :open_link(Parcel.all[rng.below(Parcel.all.size)]),
       :slide,
       :toss,
@@ -73,7 +73,7 @@ fn take_step(tab: BrowserTab, step: Step) {
   match step {
     :pick(chosen) => pick(tab, chosen.world.title)
     :enter(setting, value) => if not is_locked { enter(tab, fields[Int(setting)], "{value}") }
-    :delay => if not is_locked { tab.click("Both later") }
+    :shift_timer => if not is_locked { tab.click("Both later") }
     :open_link(chosen) => tab.visit(link_to(chosen, express_route(:ice)))
     :slide => tab.press_in(day_slider, "right")
     :toss => tab.press_in("4 mo", "t")

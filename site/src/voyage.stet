@@ -9,8 +9,7 @@ import ./units { km_per_au, mps_per_au_day }
 import ./vector { Vector }
 import ./worlds { World }
 
-// `log` and `readings` have an item for each day from the leaving day, and stop at a delivery. The
-// label's days are the calendar's.
+// `log` and `readings` have an item for each day from the leaving day, and stop at a delivery.
 pub type Voyage {
   pub readonly parcel: Parcel,
   pub readonly plan: Plan,
@@ -91,13 +90,14 @@ pub fn Voyage.new(parcel: Parcel, plan: Plan) -> Voyage {
 
   var log = flight.fly(plan, parcels.chart(parcel))
   var readings = readings_of(log, parcel.world, plan.leaves)
-  label = delivery.judge(readings, parcels.terms(parcel), parcel.express_day - plan.leaves)
+  label = delivery.judge(readings, plan.leaves, parcels.terms(parcel), parcel.express_day)
   if label.verdict == :delivered {
-    log.truncate(label.arrival_day + 1)
-    readings.truncate(label.arrival_day + 1)
+    elapsed = label.arrival_day - plan.leaves
+    log.truncate(elapsed + 1)
+    readings.truncate(elapsed + 1)
   }
 
-  Voyage { parcel, plan, log, readings, label: label.delayed(plan.leaves) }
+  Voyage { parcel, plan, log, readings, label }
 }
 
 fn readings_of(log: [Entry], world: World, leaves: LeavingDay) -> List<Reading> {

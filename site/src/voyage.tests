@@ -22,20 +22,21 @@ fn compare_with_reference(parcel: Parcel, plan: Plan) {
   log = flight.fly(plan, parcels.chart(parcel))
   suitcase = reference.flight_of(plan, log.map(entry => entry.light == :sunlit))
   world = reference.orbit_of(parcel.world, plan.leaves + log.size)[plan.leaves..]
-  finer = List.filled_by(log.size, day => Reading {
-    km: suitcase[day].km_from(world[day]).to_int_clamped(0, 1 << 40),
-    mps: suitcase[day].mps_from(world[day]).to_int_clamped(0, 1 << 40),
+  finer = List.filled_by(log.size, elapsed => Reading {
+    km: suitcase[elapsed].km_from(world[elapsed]).to_int_clamped(0, 1 << 40),
+    mps: suitcase[elapsed].mps_from(world[elapsed]).to_int_clamped(0, 1 << 40),
   })
 
   voyage = Voyage(parcel, plan)
-  for day, reading in voyage.readings {
-    expect (reading.km - finer[day].km).abs() < 50_000 and (reading.mps - finer[day].mps).abs() < 30
+  for elapsed, reading in voyage.readings {
+    expect (reading.km - finer[elapsed].km).abs() < 50_000
+      and (reading.mps - finer[elapsed].mps).abs() < 30
   }
 
   // Here the days before the toss are judged too, as ones on which the suitcase is nowhere near.
   waiting = List.filled(plan.leaves, Reading { km: 1 << 50, mps: 1 << 50 })
   (label, expected) =
-    (voyage.label, delivery.judge(waiting + finer, parcels.terms(parcel), parcel.express_day))
+    (voyage.label, delivery.judge(waiting + finer, 0, parcels.terms(parcel), parcel.express_day))
   expect (label.verdict, label.arrival_day, label.closest_day)
     == (expected.verdict, expected.arrival_day, expected.closest_day)
 }
@@ -66,18 +67,20 @@ fn compare_each_day(parcel: Parcel, plan: Plan) {
   bodies = log.map(entry => body_at(entry.position, entry.velocity))
   is_lit = List.filled_by(
     log.size,
-    day => plan.opens <= day < plan.folds and not bodies[day].is_shaded(parcel, plan.leaves + day),
+    elapsed => plan.opens <= elapsed < plan.folds
+      and not bodies[elapsed].is_shaded(parcel, plan.leaves + elapsed),
   )
-  for day in 1..log.size {
-    expected = reference.path_from(bodies[day - 1], plan.tilt, is_lit[day - 1..day + 1])[1]
+  for elapsed in 1..log.size {
+    expected =
+      reference.path_from(bodies[elapsed - 1], plan.tilt, is_lit[elapsed - 1..elapsed + 1])[1]
 
     // The game's error is worst when the light changes. It's then an eighth of a day's push in
     // position, and in speed, up to a quarter of it for each radian that the suitcase goes in a
     // day.
     full_push = 0.06 * expected.daily_pull()
-    radians = log[day].velocity.length() / log[day].position.length()
-    expect bodies[day].km_from(expected) < full_push * 86.4 / 6.0
-    expect bodies[day].mps_from(expected) < full_push * radians / 3.0
+    radians = log[elapsed].velocity.length() / log[elapsed].position.length()
+    expect bodies[elapsed].km_from(expected) < full_push * 86.4 / 6.0
+    expect bodies[elapsed].mps_from(expected) < full_push * radians / 3.0
   }
 }
 
@@ -125,7 +128,7 @@ test "labels agree with a much finer integration" {
   )
   compare_with_reference(parcel, plan)
   readings = readings_of(flight.fly(plan, parcels.chart(parcel)), parcel.world, 0)
-  label = delivery.judge(readings, parcels.terms(parcel), 0)
+  label = delivery.judge(readings, 0, parcels.terms(parcel), 0)
   expect label.verdict == verdict and (label.arrival_day - day).abs() <= 1
   expect (label.closest.km - km).abs() < 100_000 and (label.arrival.mps - mps).abs() < 30
 }
