@@ -114,7 +114,7 @@ spec fn ends_the_wait(
 }
 
 // This is written apart from `accepts`, so that one slip can't change both the code and its claims.
-spec fn meets(reading: Reading, terms: Terms) -> Bool {
+pub spec fn meets(reading: Reading, terms: Terms) -> Bool {
   reading.km <= terms.km and reading.mps <= terms.mps
 }
 

@@ -1,7 +1,7 @@
 // One toss of one parcel, worked out from beginning to end.
 import json { Json }
 
-import ./delivery { Label, Reading }
+import ./delivery { Label, Reading, meets }
 import ./flight { Entry, Mishap }
 import ./parcels { Parcel }
 import ./plan { LeavingDay, Plan }
@@ -23,70 +23,11 @@ pub type Voyage {
 
 pub fn Voyage.new(parcel: Parcel, plan: Plan) -> Voyage {
   claim result.parcel == parcel and result.plan == plan
-
-  // The log is the plan's flight, from the throw on, and only a delivery cuts it short.
-  claim flight.is_flight(result.log, plan, parcels.chart(parcel))
-  claim if result.is_delivered() {
-    result.last_day() == result.label.arrival_day
-  } else {
-    flight.is_finished(result.log, plan, parcels.chart(parcel))
-  }
-
-  claim every elapsed, entry in result.log {
-    flight.obeys_sunlight(entry, elapsed, plan, parcels.chart(parcel).sky)
-  }
-
-  // The gauges and the label are about that flight, and the world that the parcel is addressed to.
-  claim every elapsed, entry in result.log {
-    result.readings[elapsed] == reading_of(entry, parcel.world, plan.leaves + elapsed)
-  }
-
-  claim result.label.arrival == reading_of(
-    result.log[result.label.arrival_day - plan.leaves],
-    parcel.world,
-    result.label.arrival_day,
-  )
-  claim result.label.closest == reading_of(
-    result.log[result.label.closest_day - plan.leaves],
-    parcel.world,
-    result.label.closest_day,
-  )
-  claim every elapsed, entry in result.log {
-    result.label.closest.km <= reading_of(entry, parcel.world, plan.leaves + elapsed).km
-  }
-
-  claim result.is_delivered()
-    == (result.label.arrival.km <= parcels.terms(parcel).km
-      and result.label.arrival.mps <= parcels.terms(parcel).mps)
-
-  claim (result.label.verdict == :too_far) == (result.label.closest.km > parcels.terms(parcel).km)
-
-  // No day that's both close and gentle goes by without a delivery.
-  claim result.is_delivered() or every elapsed, entry in result.log {
-    reading_of(entry, parcel.world, plan.leaves + elapsed).km > parcels.terms(parcel).km
-      or reading_of(entry, parcel.world, plan.leaves + elapsed).mps > parcels.terms(parcel).mps
-  }
-
-  // The handover depends on the next day too, so this is about the flight before it's cut short.
-  claim if result.is_delivered() {
-    delivery.is_handover(
-      readings_of(flight.fly(plan, parcels.chart(parcel)), parcel.world, plan.leaves),
-      parcels.terms(parcel),
-      parcel.express_day - plan.leaves,
-      result.label.arrival_day - plan.leaves,
-    )
-  } else {
-    result.label.arrival_day == result.label.closest_day
-  }
-
-  // A toss is Express just when it's close and gentle on some day up to its express day. This too
-  // is about the whole flight, so cutting it short can't hide such a day.
-  claim (result.outcome() == :express)
-    == any elapsed, entry in flight.fly(plan, parcels.chart(parcel)) {
-      plan.leaves + elapsed <= parcel.express_day
-        and reading_of(entry, parcel.world, plan.leaves + elapsed).km <= parcels.terms(parcel).km
-        and reading_of(entry, parcel.world, plan.leaves + elapsed).mps <= parcels.terms(parcel).mps
-    }
+  claim flies_its_plan(result)
+  claim reports_its_flight(result)
+  claim is_judged_by_its_terms(result)
+  claim arrives_on_the_right_day(result)
+  claim is_express_just_when_in_time(result)
 
   var log = flight.fly(plan, parcels.chart(parcel))
   var readings = readings_of(log, parcel.world, plan.leaves)
@@ -177,4 +118,61 @@ pub fn Voyage.position(self, time: F64) -> Vector {
   day = time.to_int_clamped(@plan.leaves, @last_day())
   (from, to) = (@entry_on(day).position, @entry_on(min(day + 1, @last_day())).position)
   from + (to - from) * (time - F64(day))
+}
+
+// The rest of this file is what `Voyage.new` claims.
+
+// The log is the plan's flight, from the throw on, and only a delivery cuts it short.
+spec fn flies_its_plan(voyage: Voyage) -> Bool {
+  (log, plan, chart) = (voyage.log, voyage.plan, parcels.chart(voyage.parcel))
+  flight.is_flight(log, plan, chart)
+    and (every elapsed, entry in log { flight.obeys_sunlight(entry, elapsed, plan, chart.sky) })
+    and if voyage.is_delivered() {
+      voyage.last_day() == voyage.label.arrival_day
+    } else {
+      flight.is_finished(log, plan, chart)
+    }
+}
+
+// The gauges and the label are about that flight, and the world that the parcel is addressed to.
+spec fn reports_its_flight(voyage: Voyage) -> Bool {
+  (readings, label, leaves) = (voyage.readings, voyage.label, voyage.plan.leaves)
+  (every elapsed, entry in voyage.log {
+    readings[elapsed] == reading_of(entry, voyage.parcel.world, leaves + elapsed)
+  })
+    and label.arrival == readings[label.arrival_day - leaves]
+    and label.closest == readings[label.closest_day - leaves]
+    and every reading in readings { label.closest.km <= reading.km }
+}
+
+// The verdict follows from the label's figures, and no day that's both close and gentle goes by
+// without a delivery.
+spec fn is_judged_by_its_terms(voyage: Voyage) -> Bool {
+  (label, terms) = (voyage.label, parcels.terms(voyage.parcel))
+  voyage.is_delivered() == meets(label.arrival, terms)
+    and (label.verdict == :too_far) == (label.closest.km > terms.km)
+    and (voyage.is_delivered() or every reading in voyage.readings { not meets(reading, terms) })
+}
+
+// The day of arrival is the handover, or for a miss, the closest approach. The handover depends on
+// the next day too, so this is about the flight before it's cut short.
+spec fn arrives_on_the_right_day(voyage: Voyage) -> Bool {
+  (parcel, plan, label) = (voyage.parcel, voyage.plan, voyage.label)
+  if not voyage.is_delivered() { return label.arrival_day == label.closest_day }
+  delivery.is_handover(
+    readings_of(flight.fly(plan, parcels.chart(parcel)), parcel.world, plan.leaves),
+    parcels.terms(parcel),
+    parcel.express_day - plan.leaves,
+    label.arrival_day - plan.leaves,
+  )
+}
+
+// A toss is Express just when it's close and gentle on some day up to its express day. This too is
+// about the whole flight, so cutting it short can't hide such a day.
+spec fn is_express_just_when_in_time(voyage: Voyage) -> Bool {
+  (parcel, plan) = (voyage.parcel, voyage.plan)
+  (voyage.outcome() == :express) == any elapsed, entry in flight.fly(plan, parcels.chart(parcel)) {
+    day = plan.leaves + elapsed
+    day <= parcel.express_day and meets(reading_of(entry, parcel.world, day), parcels.terms(parcel))
+  }
 }
