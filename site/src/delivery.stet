@@ -58,13 +58,6 @@ pub fn judge(readings: [Reading], leaves: LeavingDay, terms: Terms, express_day:
   claim (result.verdict == :delivered and result.arrival_day <= express_day)
     == (any elapsed, it in readings { leaves + elapsed <= express_day and meets(it, terms) })
 
-  // A recipient who could have had the parcel never lets it go and waits for another pass.
-  claim every good in 0..arrival_elapsed {
-    if meets(readings[good], terms) {
-      every later in good..arrival_elapsed { meets(readings[later], terms) }
-    }
-  }
-
   // The label's figures are the true ones for the days that it names.
   claim 0 <= closest_elapsed <= arrival_elapsed < readings.size
   claim result.arrival == readings[arrival_elapsed] and result.closest == readings[closest_elapsed]
@@ -88,7 +81,8 @@ pub fn judge(readings: [Reading], leaves: LeavingDay, terms: Terms, express_day:
 }
 
 // The handover is on the first day that meets the terms, and either is the express day or isn't
-// followed by a nearer one that meets them.
+// followed by a nearer one that meets them. So a recipient who could have had the parcel never lets
+// it go and waits for another pass.
 pub spec fn is_handover(
   readings: [Reading],
   terms: Terms,

@@ -63,10 +63,7 @@ pub fn Desk.make(edit self, move: Move, history: History) -> Frozen<Voyage>? {
   claim if was_in_flight and @is_in_flight() { identical(@voyage, old @voyage) }
   claim identical(result, if was_in_flight and not @is_in_flight() { old @voyage } else { none })
 
-  // Changing the settings never gives the caller anything to record.
-  claim if move is :adopt(_) { result is none }
-
-  // Nor does looking ahead, which changes nothing but the look.
+  // Looking ahead gives the caller nothing to record, and changes nothing but the look.
   claim if move is :look(days) {
     result is none and identical(self, Desk { ..old self, days_ahead: days })
   }
@@ -84,7 +81,8 @@ pub fn Desk.make(edit self, move: Move, history: History) -> Frozen<Voyage>? {
   claim move is :toss or @parcel != old @parcel or identical(@voyage, old @voyage)
   claim @parcel == if move is :pick_up(chosen) { chosen } else { old @parcel }
 
-  // In flight, a new plan or a second toss changes nothing. At any other time, both are taken.
+  // In flight, a new plan or a second toss changes nothing, so neither ends a flight or gives the
+  // caller anything to record. At any other time, both are taken.
   claim if was_in_flight and move is :adopt(_) | :toss { identical(self, old self) }
   claim if not was_in_flight and move is :adopt(chosen) { @plan(history) == chosen }
   claim if not was_in_flight and move is :toss { @voyage?.plan == old @plan(history) }

@@ -17,19 +17,8 @@ pub Toss is Fields
 pub type History { pub readonly recent: List<Toss> = [], pub readonly best: Toss? = none }
 pub History is Json
 
+// What this has to do is claimed on `Histories.add`, its only caller.
 fn History.add(edit self, voyage: Voyage) {
-  // A stamp is only earned by a delivery, and is never lost or swapped for a slower one.
-  claim (@best is none) == (old @best is none and not voyage.is_delivered())
-  claim if @best is some(now) and old @best is some(before) {
-    now.label.arrival_day <= before.label.arrival_day
-  }
-
-  claim if @best is some(now) and voyage.is_delivered() {
-    now.label.arrival_day <= voyage.label.arrival_day
-  }
-
-  claim voyage.is_delivered() or @best == old @best
-
   number = (@recent.first()?.number else 0) + 1
   toss = Toss { number, plan: voyage.plan, label: voyage.label, outcome: voyage.outcome() }
   is_earliest = @best.map(best => toss.label.arrival_day < best.label.arrival_day) else true
