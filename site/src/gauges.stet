@@ -13,12 +13,12 @@ pub view Gauges() {
   live terms = parcels.terms(courier.parcel)
   live unit = unit_switch.chosen
   live distances: List<Size> =
-    courier.voyage.map(it => it.readings.map(reading => reading.km)) else []
+    courier.latest_voyage.map(it => it.readings.map(reading => reading.km)) else []
   live speeds: List<Size> =
-    courier.voyage.map(it => it.readings.map(reading => reading.mps)) else []
-  live now = courier.watched.map(it => it.reading_on(courier.day))
+    courier.latest_voyage.map(it => it.readings.map(reading => reading.mps)) else []
+  live now = courier.voyage_on_chart.map(it => it.reading_on(courier.day))
 
-  if courier.voyage is some(voyage) {
+  if courier.latest_voyage is some(voyage) {
     <section class="panel gauges" aria-label="Gauges">
       <Gauge
         title="Distance"

@@ -11,17 +11,17 @@ pub view Note() {
     <h2>"The clerk says"</h2>
     <p class="remark" role="status">
       {
-        courier.landed.map(it => wording.remark(it, unit_switch.chosen))
+        courier.ended_voyage.map(it => wording.remark(it, unit_switch.chosen))
           else parcels.brief(courier.parcel)
       }
     </p>
     // A tip is about the plan that was tossed, so it goes once that has been changed.
-    if courier.landed is some(voyage)
+    if courier.ended_voyage is some(voyage)
         and voyage.plan == courier.plan
         and not voyage.is_delivered() {
       <Advice miss={voyage}/>
     }
-    if courier.landed is some(voyage) and voyage.is_delivered() { <NextParcel/> }
+    if courier.ended_voyage is some(voyage) and voyage.is_delivered() { <NextParcel/> }
   </section>
 }
 

@@ -23,7 +23,7 @@ pub view Stage() {
     >
       <Orrery parcel={courier.parcel} time={courier.time}/>
       <Doorstep parcel={courier.parcel} time={courier.time}/>
-      if courier.watched is some(voyage) {
+      if courier.voyage_on_chart is some(voyage) {
         if voyage.is_delivered() and courier.day == voyage.last_day() {
           <Fireworks voyage={voyage}/>
         }
@@ -31,7 +31,7 @@ pub view Stage() {
       } else {
         <PencilLine pencil={courier.pencil} chart={courier.chart}/>
       }
-      if courier.landed is some(voyage) and not voyage.is_delivered() {
+      if courier.ended_voyage is some(voyage) and not voyage.is_delivered() {
         <NearMiss voyage={voyage}/>
       }
       if courier.look is some(look) {
@@ -48,11 +48,11 @@ pub view Stage() {
 
 view Calendar() {
   live light =
-    courier.watched.map(it => it.entry_on(courier.day).light) else courier.look?.entry.light
+    courier.voyage_on_chart.map(it => it.entry_on(courier.day).light) else courier.look?.entry.light
 
   <p class="calendar">
     <b>"Day {courier.day}"</b>
-    if courier.watched is not none {
+    if courier.voyage_on_chart is not none {
       <span>"{(F64(courier.day) / 365.25).to_fixed(1)} years"</span>
     } else if courier.day > courier.plan.leaves {
       <span>"Looking ahead"</span>
@@ -72,7 +72,7 @@ view Transport() {
     <button
       class="icon"
       aria-label={if courier.is_playing { "Pause" } else { "Play" }}
-      disabled={courier.voyage is none}
+      disabled={courier.latest_voyage is none}
       on.click={courier.play_or_pause()}
     >
       <Icon name={if courier.is_playing { icons.pause } else { icons.play }}/>
@@ -80,7 +80,7 @@ view Transport() {
     <button
       class="icon"
       aria-label="Skip to the end"
-      disabled={courier.voyage is none or courier.day == courier.watched?.last_day()}
+      disabled={courier.latest_voyage is none or courier.day == courier.voyage_on_chart?.last_day()}
       on.click={courier.skip_to_end()}
     >
       <Icon name={icons.skip_forward}/>
@@ -88,7 +88,7 @@ view Transport() {
     <input
       type="range"
       aria-label="Day of the voyage"
-      min={courier.watched?.plan.leaves else courier.plan.leaves}
+      min={courier.voyage_on_chart?.plan.leaves else courier.plan.leaves}
       max={if @is_looking { courier.pencil.last_day() } else { courier.chart.last_day }}
       value={courier.day}
       on.input={
@@ -101,8 +101,8 @@ view Transport() {
         for speed in Speed.all {
           <button
             class="small"
-            aria-pressed={speed == courier.speed}
-            on.click={courier.set_speed(speed)}
+            aria-pressed={speed == courier.playback_speed}
+            on.click={courier.set_playback_speed(speed)}
           >
             {speed.title}
           </button>

@@ -8,7 +8,7 @@ pub view TravelLabel() {
   live parcel = courier.parcel
   live terms = parcels.terms(@parcel)
   live unit = unit_switch.chosen
-  live label = courier.label
+  live label = courier.ended_label
 
   <section class="travel-label" aria-label="Travel label">
     <h2>"By sunlight · Par soleil"</h2>
@@ -39,7 +39,7 @@ pub view TravelLabel() {
         })}
       />
     </dl>
-    if courier.landed?.outcome() is some(outcome) {
+    if courier.ended_voyage?.outcome() is some(outcome) {
       <strong class="postmark {outcome.name}">{outcome.title}</strong>
     }
   </section>
