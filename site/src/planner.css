@@ -47,7 +47,7 @@ input[type="number"] {
   appearance: textfield;
 }
 input::-webkit-inner-spin-button { display: none; }
-input[type="range"] { display: block; width: 100%; height: 22px; min-height: 0; }
+input.setting-slider { display: block; width: 100%; height: 22px; min-height: 0; }
 
 .ends { display: flex; align-items: center; justify-content: space-between; gap: 6px; }
 .ends button { border-color: #a87b4e; background: #0003; color: var(--cream); }

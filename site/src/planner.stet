@@ -20,17 +20,17 @@ pub view Planner() {
     <fieldset disabled={courier.is_in_flight}>
       <legend>"The throw"</legend>
       // This comes first, to be next to the chart even where that isn't pinned to the top.
-      <Slider setting={:leaves} label="Leaves day" unit="" low={0} high={max_wait} step={1}/>
+      <Control setting={:leaves} label="Leaves day" unit="" low={0} high={max_wait} step={1}/>
       <div class="throw">
         <ThrowDial/>
-        <Slider setting={:speed} label="Strength" unit="m/s" low={0} high={max_throw} step={50}/>
-        <Slider setting={:heading} label="Direction" unit="°" low={-180} high={180} step={5}/>
+        <Control setting={:speed} label="Strength" unit="m/s" low={0} high={max_throw} step={50}/>
+        <Control setting={:heading} label="Direction" unit="°" low={-180} high={180} step={5}/>
       </div>
     </fieldset>
     <fieldset disabled={courier.is_in_flight}>
       <legend>"The sail"</legend>
       <SailDiagram tilt={courier.plan.tilt}/>
-      <Slider setting={:tilt} label="Tilt" unit="°" low={-max_tilt} high={max_tilt} step={1}/>
+      <Control setting={:tilt} label="Tilt" unit="°" low={-max_tilt} high={max_tilt} step={1}/>
     </fieldset>
     <fieldset disabled={courier.is_in_flight}>
       <legend>"The timer"</legend>
@@ -42,17 +42,18 @@ pub view Planner() {
   </section>
 }
 
-view Slider(setting: Setting, label: Str, unit: Str, low: Int, high: Int, step: Int) {
+// A setting's number field, over its slider.
+view Control(setting: Setting, label: Str, unit: Str, low: Int, high: Int, step: Int) {
   <div>
     <NumberField setting={setting} label={label} unit={unit}/>
-    <input
-      type="range"
+    <touch.Slider
+      class="setting-slider"
       aria-label="{label} slider"
-      min={low}
-      max={high}
+      low={low}
+      high={high}
       step={step}
-      value={courier.plan.get(setting)}
-      on.input={if touch.may_slide { courier.set(setting, value) }}
+      at={courier.plan.get(setting)}
+      on.slide={courier.set(setting, value)}
     />
   </div>
 }
@@ -72,31 +73,19 @@ view NumberField(setting: Setting, label: Str, unit: Str = "") {
 }
 
 view Timer() {
-  live planned = Range { low: courier.plan.opens, high: courier.plan.folds }
-
-  // The slider has to edit a var, so this one shadows the plan's days.
-  var days = @planned
-
-  task follow_plan {
-    restart on @planned
-
-    @days = @planned
-  }
-
   <div class="ends">
     <NumberField setting={:opens} label="Opens after"/>
     <NumberField setting={:folds} label="Folds after"/>
   </div>
-  <range_slider.Slider
+  <touch.RangeSlider
     aria-label="Days after the toss that the sail is open"
     low_label="Opening slider"
     high_label="Folding slider"
-    max={courier.chart.last_day}
-    value={edit @days}
-    on.input={
-      if not touch.may_slide { @days = @planned }
-      if @days.low != @planned.low { courier.set(:opens, @days.low) }
-      if @days.high != @planned.high { courier.set(:folds, @days.high) }
+    high={courier.chart.last_day}
+    at={Range { low: courier.plan.opens, high: courier.plan.folds }}
+    on.slide={
+      if value.low != courier.plan.opens { courier.set(:opens, value.low) }
+      if value.high != courier.plan.folds { courier.set(:folds, value.high) }
     }
   />
   <div class="ends">

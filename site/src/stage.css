@@ -15,7 +15,7 @@
 
 .transport { display: flex; flex-wrap: wrap; align-items: center; justify-content: center; gap: 8px; margin-top: 12px; }
 /* Where this leaves no room for the speeds, they go on a row of their own. */
-.transport input { flex: 1 1 200px; width: 200px; }
+.transport .day-slider { flex: 1 1 200px; width: 200px; }
 .speeds { display: flex; align-items: center; gap: 8px; color: var(--faint); }
 .transport .icon { background: #1f2850; }
 

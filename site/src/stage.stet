@@ -85,16 +85,13 @@ view Transport() {
     >
       <Icon name={icons.skip_forward}/>
     </button>
-    <input
-      type="range"
+    <touch.Slider
+      class="day-slider"
       aria-label="Day of the voyage"
-      min={courier.voyage_on_chart?.plan.leaves else courier.plan.leaves}
-      max={if @is_looking { courier.pencil.last_day() } else { courier.chart.last_day }}
-      value={courier.day}
-      on.input={
-        if not touch.may_slide { return }
-        if @is_looking { courier.look_at(value) } else { courier.seek(value) }
-      }
+      low={courier.voyage_on_chart?.plan.leaves else courier.plan.leaves}
+      high={if @is_looking { courier.pencil.last_day() } else { courier.chart.last_day }}
+      at={courier.day}
+      on.slide={if @is_looking { courier.look_at(value) } else { courier.seek(value) }}
     />
     <div class="speeds">
       <div class="segmented" role="group" aria-label="Playback speed">

@@ -1,6 +1,7 @@
-// Tells a finger that's dragging a slider from one that's scrolling the page. The browser moves a
-// slider as soon as it's touched, before it knows which of the two that is.
+// The page's sliders, which tell a finger that's dragging from one that's scrolling. The browser
+// moves a slider as soon as it's touched, before it knows which of the two that is.
 import browser
+import widgets/range_slider { Range }
 
 import ./vector { Vector }
 
@@ -13,8 +14,49 @@ data Finger { id: Int, gesture: Gesture }
 // The latest finger to land on a slider, until it lifts.
 var finger: Finger? = none
 
-// Every slider's `on.input` asks this first. The thumb goes back if its move isn't taken.
-pub live may_slide = @finger is none or @finger?.gesture == :dragging
+live may_slide = @finger is none or @finger?.gesture == :dragging
+
+// `on.slide` hears the keys, the mouse and a dragging finger. After any other move, the thumb goes
+// back to `at`.
+pub view Slider(at: Int, low: Int, high: Int, on.slide: Int, ...input) {
+  <input
+    type="range"
+    min={low}
+    max={high}
+    ...
+    value={at}
+    on.input={if @may_slide { on.slide(value) }}
+  />
+}
+
+// This is a Slider with two thumbs, from 0 to `high`.
+pub view RangeSlider(
+  at: Range,
+  high: Int,
+  low_label: Str,
+  high_label: Str,
+  on.slide: Range,
+  ...div,
+) {
+  // The widget can't just be given a value. It edits a var, and has done so by the time that
+  // `on.input` hears of a move. So this copy follows `at`, and is put back if a move isn't taken.
+  var thumbs = at
+
+  task follow_value {
+    restart on at
+
+    @thumbs = at
+  }
+
+  <range_slider.Slider
+    max={high}
+    low_label={low_label}
+    high_label={high_label}
+    ...
+    value={edit @thumbs}
+    on.input={if @may_slide { on.slide(@thumbs) } else { @thumbs = at }}
+  />
+}
 
 // These are touch events, since pointer events stop when the page starts to scroll, and the slider
 // can go on moving after that.
