@@ -24,11 +24,6 @@
 
 html { background: var(--night); }
 
-/* This keeps a control that takes the focus clear of the chart, which app.css pins to the top. */
-@media (max-width: 740px) and (min-height: 540px) {
-  :is(.controls, .papers, .log) :is(button, input, select) { scroll-margin-top: max(58dvh, 376px); }
-}
-
 .segmented { background: #1f2850; }
 .segmented [aria-pressed="true"] { background: var(--cream); color: var(--night); }
 

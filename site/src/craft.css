@@ -16,6 +16,7 @@
   .sail { transition: none; }
 }
 
+/* This goes with orrery.css's rule for a small chart. */
 @media (max-width: 600px) {
   .penciled :is(path, rect) { stroke-width: 1.8; }
 }

@@ -10,6 +10,8 @@
 .bezel { fill: none; stroke: var(--brass); stroke-width: 14; }
 .graduation { stroke: #5c4217; stroke-width: 1.2; }
 
+/* A small chart's words and lines are enlarged, to be read. route.css and craft.css do that from the
+   same width, which needn't agree with any of app.css's. */
 @media (max-width: 600px) {
   .name { font-size: 20px; }
   .name.destination { font-size: 24px; }

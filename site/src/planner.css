@@ -62,8 +62,3 @@ input.setting-slider { display: block; width: 100%; height: 22px; min-height: 0;
   .ends .figure { flex: 1; }
   .ends button { padding-inline: 6px; }
 }
-
-/* A touch screen has taller buttons, and the row under the suitcase still has to fit in 800 px. */
-@media (min-width: 741px) and (pointer: coarse) {
-  .suitcase { gap: 6px; }
-}

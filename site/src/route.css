@@ -32,6 +32,7 @@ polyline { fill: none; stroke-linecap: round; stroke-linejoin: round; }
   .fireworks > * { animation: none; }
 }
 
+/* This goes with orrery.css's rule for a small chart. */
 @media (max-width: 600px) {
   .pin { font-size: 22px; }
 }

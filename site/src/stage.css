@@ -1,3 +1,4 @@
+/* app.css makes the chart smaller where the page has only one column. */
 .chart { position: relative; }
 .chart > svg { display: block; width: min(100%, max(100dvh - 164px, 400px)); margin: auto; }
 
@@ -18,11 +19,3 @@
 .transport .day-slider { flex: 1 1 200px; width: 200px; }
 .speeds { display: flex; align-items: center; gap: 8px; color: var(--faint); }
 .transport .icon { background: #1f2850; }
-
-@media (max-width: 740px) {
-  .chart > svg { width: min(86%, max(40dvh, 260px)); }
-  .calendar, .legend { font-size: 11px; }
-  .calendar b { font-size: 16px; }
-  .light-now { font-size: 14px; }
-  .transport { row-gap: 2px; margin-top: 6px; }
-}
