@@ -1,112 +1,71 @@
 # The Suitcase Solar Sail
 
-You're a courier whose suitcase opens into a mirror sail. Set the throw, the sail's tilt, when it opens and folds, and the day that it leaves. Then toss it from the station, and watch sunlight wind its orbit toward another world. There are six parcels to deliver, from marmalade for Mars to a comb for a comet.
+This is a game about finding a route with nothing but sunlight. You're a courier whose suitcase opens into a mirror sail. You set it, toss it from a space station, and watch its orbit wind toward another world. There are six parcels to deliver, from marmalade for Mars to a comb for a comet.
 
-    stet run --watch    # serves it at http://127.0.0.1:8080, with Node 22.15 or later
-    stet test           # some of the tests need Chromium
-    stet test --scripts # also tries the built site on emulated phones, with Python 3.10 or later
-    stet prove
+## Deliver a first parcel
 
-It's a page of HTML and SVG, written in Stet.
+The game is a page of HTML and SVG, written in Stet. With Node 22.15 or later, this command serves it:
 
-## How to play
+    stet run --watch
 
-1. Pick a parcel by its stamp. Its travel label says how close and how gently it has to arrive.
-2. Set the suitcase. The pencil line shows where it will go.
-3. Find a launch window. Slide the day under the chart to look ahead, until the pencil suitcase is on the green orbit. Then slide "Leaves day" until the world comes to it.
-4. Toss it (T). You can pause (P), skip (S), rewind or change the speed, but you can't touch the sail.
-5. Read the label, and try again. After a miss, the clerk will give you a tip if you ask.
+Open <http://127.0.0.1:8080/?toss=marmalade_3000_30_50_110_390_190>, and press "Toss the suitcase". That link throws the marmalade at 3000 m/s and 30°, with a tilt of 50°. The sail opens after 110 days and folds after 390, and the toss leaves on day 190. In a few seconds the travel label is postmarked "Express", which earns a gold stamp, and it reads:
 
-A toss earns a gold stamp if it's both close and gentle on any day up to and including its parcel's express day. The browser keeps each parcel's settings, its last eight tosses and its earliest delivery, and "Copy a link" hands your settings to a friend.
+    Closest approach   5.8 million km, day 422
+    Speed of arrival   2.39 km/s
+    Arrival day        Day 422
 
-### The leaving day
+To find a route of your own:
 
-- A toss leaves on any day from 0 to 800, from the station's place and velocity on that day. Its direction is measured from the station's straight ahead. The worlds and their shadows are where the calendar has them, and the Parasol stays put.
-- Nothing before the leaving day counts: no push, no closest approach and no delivery. Playback and the gauges begin on it.
-- The timer, "Opens after" and "Folds after", counts from the toss. A time past the parcel's last day never comes.
-- Every other day is a calendar day. Waiting doesn't move an express day or a last day, and a stamp keeps the earliest calendar day.
-- The clerk's tips try other leaving days too. The almanac's routes leave on day 0.
-- A link has the leaving day as a sixth number, from 1 to 800. A link with five numbers leaves on day 0, and so does anything that was saved without a leaving day.
+1. Pick a parcel by its stamp. Its label says how close and how gently it has to arrive.
+2. Set the suitcase, and the pencil line shows where it will go. A positive tilt spirals outward, and a negative one drops sunward.
+3. Slide the day under the chart until the pencil suitcase is on the green orbit. Then slide "Leaves day" until the world comes to it.
+4. Toss it (T). You can pause (P), skip (S), rewind or change the playback speed.
+5. After a miss, ask the clerk for a tip. A tip may change the leaving day, or offer the almanac's route, which leaves on day 0.
+
+## The rules
+
+### The flight
+
+- The solar system is flat, only the sun has gravity, and nothing collides. The planets go in circles at their real distances, but are drawn far larger than life, and their shadows are as large as they look. The Parasol stays put, and Lost Property keeps pace with the station.
+- Every toss has the same calendar. It leaves on a day from 0 to 800, from the station's place and velocity, and its direction is measured from the station's straight ahead. Nothing before that day counts, and playback and the gauges begin on it.
+- "Opens after" and "Folds after" count from the toss, and a time past the parcel's last day never comes. Every other day is the calendar's, so leaving later doesn't move an express day or a last day.
+- The tilt goes up to 80° either way. Facing the sun, the sail feels 6% of the sun's pull. Some of the push is always outward, so at a slight backward tilt the suitcase swings wide before it winds in. A folded or shadowed sail gets no push.
+- Light, distance and speed are read once a day, and nothing counts between two readings. So a sail can gain or lose half a day's push at a shadow's edge. That's a rule of the game, so that friends' links keep their flights.
+- A flight ends when it's delivered, scorched within 0.2 AU of the sun or lost beyond the chart's rim, or else on the parcel's last day. The settings are locked until then.
+
+### Delivery
+
+- A parcel has to be both close and gentle on the same day. From the first such day, the recipient waits while the next day is nearer and still gentle, and then takes it, even if the sail is open.
+- A wait that has begun by the parcel's express day ends on that day at the latest. So a toss earns gold if it's close and gentle on any day up to and including that one.
+- For a miss, the label has the speed at the closest approach. Of two equally close days, it has the earlier.
 
 ### Looking ahead
 
-- While the pencil line is showing, the day slider looks ahead, from the leaving day to the line's end. The calendar, the worlds, the shadows and the green ring go to that day, and a pencil suitcase shows where a toss would be, and whether it would be folded, in shadow or sailing.
-- Looking gives no distance, speed or verdict, and goes straight on past a delivery. It never changes a setting, label, stamp or logbook.
-- As the settings change, the look stays the same number of days after the toss. While the line is too short for that, its end is shown. That number survives a toss, and goes back to 0 with another parcel, a link or a reload.
-- The day slider is at least 200 px long, and the playback speeds go under it where it needs the room.
-- A toss always plays from its leaving day. The slider then winds through that toss, until setting the suitcase brings the pencil line back. Play and Skip always go to the last toss.
+- While the pencil line shows, the day slider looks along it, from the leaving day to its end. The calendar, the worlds, the shadows and the green ring go to that day. A pencil suitcase shows where a toss would be, and whether it would be folded, in shadow or sailing.
+- A look gives no distance, speed or verdict, goes on past a delivery, and changes nothing else.
+- A look stays the same number of days after the toss, or shows the line's end while that's too short. The number survives new settings and a toss, and goes back to 0 with another parcel, a link or a reload.
+- After a toss, the slider winds through that toss until you set the suitcase again. Play and Skip always go to the last toss.
 
 ### Kilometers or miles
 
-- The switch beside "How to play" writes the label and its limits, the gauges, the logbook and the clerk's remarks in kilometers or in miles. It starts on kilometers, and can be flipped at any time. It changes nothing else, and the throw's strength is always in m/s.
-- A mile is 1.609344 km. A distance has one decimal, as in "3.6 million mi", and a speed is in whole tens, as in "5,340 mph". The clerk's distances are to the nearest million.
-- The limits aren't round numbers of miles, so they're rounded down. Readings are rounded up, as they are in kilometers, except that one within its limit is never written as over it. Mars allows 9.32 million miles, which is written as 9.3. So 9.31 is written as 9.3 too, and 9.33 as 9.4.
-- One choice covers all six parcels and every open tab, and the browser keeps it. A link neither carries it nor changes it.
+- The switch beside "How to play" writes the label, the gauges, the logbook and the clerk's remarks in either unit, and changes nothing else. The throw is always in m/s. The switch starts on kilometers and works at any time. One saved choice covers every parcel and open tab, and a link neither carries it nor changes it.
+- A mile is 1.609344 km. Figures read like "3.6 million mi" and "5,340 mph", to one decimal and in whole tens. The clerk's distances are to the nearest million.
+- Readings are rounded up, so a miss never reads as if it had met its limit. In miles a limit is rounded down, and a reading within it is never written as over it. Mars allows 9.32 million miles, so that and 9.31 are both written as 9.3, and 9.33 as 9.4.
 
-### Touch screens and small screens
+### Saves and links
 
-- A finger sets a slider only by dragging sideways, from anywhere on it. Its first move decides: more across than up or down is a drag, and anything else only scrolls. A tap does nothing, since it can't be told from the touch that stops a scroll. That goes for the day slider too.
-- A touch on the dial always aims, and never scrolls.
-- Whatever you did last to a setting wins, by finger as by mouse. A number that's typed without Enter is entered as soon as you drag a slider, touch the dial, or tap a button or another field. Scrolling leaves it as it is.
-- From 320 px wide up, the page never scrolls sideways, all six settings show their whole name and number, and every figure in the logbook has a heading beside it or above it.
+- The browser keeps each parcel's settings, its last eight tosses, and a stamp for its delivery on the earliest calendar day. The page opens with the parcel that was last set or tossed.
+- Only a finished toss changes the stamps and logbooks. Picking up another parcel finishes one that's in flight. A reload drops it, but keeps its settings.
+- Once a tab has set or tossed a suitcase, it has its own settings for it. The browser keeps those that were saved last.
+- "Copy a link" hands a parcel and its settings to a friend, and replaces the friend's settings for that parcel. The leaving day is the link's sixth number, and is left out if it's 0.
+- Old links and saves still open, and any without a leaving day leave on day 0. Saved rows and stamps aren't judged again, so an old "Delivered" may earn gold if it's tossed again, in a new row.
+- If the saved stamps and logbooks can't be read, the page says so and starts afresh. The next toss moves the old text to "histories.unread" in the browser's local storage.
 
-## The rules, and what's proved
+### Touch and small screens
 
-The proofs are about the rules behind the page. These three things are only tested, and every rule that depends on one shares that gap:
-
-- **The controls and the display.** That each control does its own job and no other, with the settings that are on show. That scrolling changes no setting, and that the last change wins, by finger as by mouse. That the chart, label, gauges, logbook and stamps show what was worked out.
-- **Saving.** That the settings, the stamps and logbooks, and the choice of units are saved apart from each other, and read back as they were.
-- **The physics.** Where the worlds and shadows are, the throw, the sun's gravity and the strength of the push. Measuring distance and speed, and finding that a suitcase is scorched or lost.
-
-| Rule | Proved | Also only tested |
-|-|-|-|
-| Sunlight never pulls the sail toward the sun. | On every day of every flight, an open sail in the light is pushed away from the sun, anywhere from 0.01 to 100 AU from it. | That flights stay within those distances. |
-| A folded or shadowed sail gets no push. | The push is exactly zero before the sail opens, from the day that it folds, and on any day that it's found to be in a shadow. Each day's motion is a coast plus the push. | That the shadows match the ones drawn. |
-| One tilt spirals outward, and the other drops sunward. | Within the same distances, every positive tilt leans the push anticlockwise, and every negative tilt leans it clockwise. | That orbits stay anticlockwise, and that each tilt winds the orbit out or in at the rate that theory gives. |
-| A toss flies its whole plan. | It starts from its throw, keeps its tilt and skips no day. It only stops when it's delivered, scorched or lost, or on the parcel's last day. | |
-| Nothing before the leaving day counts. | There's no push, closest approach or delivery before that day. Playback starts on it, and can't be wound back further. | That the throw starts from the station's place and velocity on that day. |
-| A toss that leaves on day 0 flies as it always has. | Nothing. | That two voyages for each parcel are exactly as they were before a toss could wait, and that old links and saves open. |
-| Looking ahead shows just what a toss would. | Given the same settings, a look and a toss have exactly the same place, velocity and light on every day of the toss. The pencil line runs to the parcel's last day, unless the suitcase would be scorched or lost. | That the look and the toss are given the same settings, and that a look shows no distance, speed or verdict. |
-| Looking ahead changes nothing else. | A look leaves the suitcase's settings and the last toss as they were, and records no toss. It stays the same number of days ahead until you look again or pick another parcel. | That a look saves nothing, and that a link or a reload puts it back to the leaving day. |
-| Delivery needs a close pass and a gentle speed. | A parcel is delivered if, and only if, it's both close and gentle on one day of its flight. The label has the readings for the days that it names, and no day of the flight was closer. Rounding never takes a figure across its limit, in either unit. | |
-| The arrival day is the handover, or a miss's closest approach. | From the first close and gentle day, the recipient waits while the next day is nearer and still gentle. A wait that reaches the express day ends there. Of two equally close days, the label has the earlier. | |
-| The recipient's wait never costs a gold stamp. | A toss is "Express" if, and only if, it's both close and gentle on some day up to and including its express day. It's then handed over by that day. | |
-| Playback speed never changes the arrival day. | A toss is worked out before it's played. No speed, pause or rewind changes its label. | How fast the clock runs. |
-| The settings are locked in flight. | Until a flight ends, the suitcase stays set as it was tossed, whatever you or another tab do. New settings or a second toss change nothing in that tab then, and are accepted at any other time. | |
-| A toss is recorded just once. | A toss comes up for recording once, when its flight ends, and never for a replay. Nothing else is recorded as a toss. | That it's then written to the logbook, and only once. |
-| Changing the settings never changes a stamp or a logbook. | A change of settings records no toss. | That saving the settings leaves the saved stamps and logbooks alone. |
-| The switch changes only how figures are written. | Only the switch chooses the units, so opening a link doesn't. | That flipping it leaves flights, stamps, settings and links as they were, and that kilometers read as they did before. |
-| Miles are true to the last digit. | A figure in miles is less than 0.1 million mi or 10 mph from the exact conversion. It's only too low when it reads the same as its limit. A limit in miles is never more than the real one. | The clerk's distances. |
-| A stamp is earned by a delivery, and kept. | A recorded toss goes at the top of its own parcel's logbook, and leaves the other five alone. Only a delivery earns a stamp, and only an earlier delivery replaces it. | |
-| A copied link opens its parcel with exactly the sender's settings. | A link's code reads back as exactly its parcel and settings, as long as "Folds after" is no more than the parcel's last day. Any other code is refused. The starting settings keep to that limit, and so does changing a number or taking a tip. | Putting the code in an address and taking it out, and that opening a link records no toss and keeps what's been earned. |
-
-The proofs don't rule out a crash, and those about recording and the switch rest on Stet's experimental model of a page.
-
-The physics is tested against site/src/reference.tests, a separate and finer integration with its own constants, orbits and shadows.
-
-- For every parcel, two whole voyages that leave on day 0 have the reference's verdict and arrival day, and each day's readings are within 50,000 km and 30 m/s of it. So do five that leave later, for Mars, Venus and the comet. There the reference is told which days are lit.
-- Generated plans, with any leaving day, are compared with it a day at a time, shadows included.
-- Small errors do add up over many laps near the sun. In a one-off run of 400 random plans for each parcel, readings differed by up to 300,000 km for Mercury, and by 5 million km for a flight for Ceres that came within 0.25 AU of the sun.
-
-Tests also show that every gold stamp can be won, and that the clerk's tips deliver every parcel from five different starts. Page tests play every parcel through to its label, logbook and stamp, and read back the gauges and the places of things on the chart.
-
-Touch is tested in Chromium, with swipes and drags on every slider, and layouts at widths from 320 to 1920 px. Two scripts in test/ open the built site in its mobile emulation, for what page tests can't see: the page's width while things are animated, and the logbook's headings.
-
-## What the brief left open
-
-- The solar system is flat, and only the sun has gravity. The planets go in circles at their real distances, but are drawn far larger than life, and their shadows are as large as they look. Nothing collides.
-- Every toss has the same calendar, so the sky on a given day is always the same.
-- Lost Property keeps pace with the station, so waiting can't bring it any nearer.
-- The flight goes in steps of one day, and light, distance and speed are read once a day. Those are rules of the game, so that friends' links keep their flights. A sail can gain or lose up to half a day's push at a shadow's edge, and nothing counts that happens between two readings.
-- The tilt goes up to 80° either way. Facing the sun, the sail feels 6% of the sun's pull. Some of the push is always outward, so at a slight backward tilt the suitcase swings wide before it winds in.
-- A parcel is handed over when its first close and gentle pass stops drawing nearer, or is about to get too fast. A wait that has begun by the express day ends on that day at the latest, so it never costs a gold stamp. The voyage ends at the handover, and the sail may still be open.
-- For a miss, the speed of arrival is the speed at the closest approach.
-- The label rounds up, so a miss never reads as if it had met the limit. "Kilometers or miles" has the one exception, which is for readings within a limit.
-- A suitcase is scorched within 0.2 AU of the sun, and lost beyond the chart's rim.
-- Picking up another parcel finishes and records a toss that's in flight. A toss that's cut off by a reload is dropped, but its settings are kept.
-- Only recording a finished toss changes the stamps and logbooks, and changing the settings never does. Saved rows and stamps aren't judged again, so one from before the wait ended on the express day may say "Delivered" for a plan that would now earn gold. Tossing it again adds a new row.
-- The page opens with the parcel whose suitcase was last set or tossed. Once a tab has set or tossed a suitcase, it has its own settings for it, and the browser keeps those that were saved last. A link replaces its parcel's.
-- If the saved stamps and logbooks can't be read, the page says so and starts afresh. The next toss moves the old text to "histories.unread" in the browser's storage.
+- A finger sets a slider only by dragging sideways, from anywhere on it. Its first move is a drag if it's more across than up or down, and otherwise only scrolls. A tap does nothing, since it can't be told from the touch that stops a scroll. A touch on the dial always aims, and never scrolls.
+- Whatever you did last to a setting wins. A number that's typed without Enter is entered as soon as you drag a slider, touch the dial, or tap a button or another field. Scrolling leaves it as it is.
+- From 320 px wide up, the page never scrolls sideways, every setting shows its whole name and number, and every figure in the logbook has a heading. The day slider is at least 200 px long, and the playback speeds go under it where it needs the room.
 
 ## Known limits
 
@@ -117,14 +76,48 @@ Touch is tested in Chromium, with swipes and drags on every slider, and layouts 
 - A tab that's still running a version from before the leaving day drops the saved leaving days when it saves.
 - Settings that come from a save, or from "Use again", aren't checked against the parcel's last day.
 - On a phone, the chosen parcel's stamp can be out of sight, and the "wouldn't copy" message can spill off the screen.
+- Small errors add up over many laps near the sun. In a one-off run of 400 random plans for each parcel, readings differed from a finer integration by up to 300,000 km for Mercury, and by 5 million km for a Ceres flight that came within 0.25 AU of the sun.
 - Stet's pages are experimental. This one has only been tried in Chromium, and never on a real phone.
+
+## What's proved
+
+    stet prove
+
+The proofs are about the rules behind the page. They don't rule out a crash, and those about recording and the switch rest on Stet's experimental model of a page.
+
+- **Sunlight.** Anywhere from 0.01 to 100 AU, an open sail in the light is pushed away from the sun. A positive tilt leans that push anticlockwise, and a negative one clockwise. The push is exactly zero before the sail opens, from the day that it folds, and on any day that it's found to be in a shadow.
+- **The flight.** A toss starts from its throw on its leaving day, keeps its tilt and skips no day. Each day's motion is a coast plus the push. It only stops when it's delivered, scorched or lost, or on the parcel's last day.
+- **Delivery.** Given each day's readings, a toss is delivered, handed over and Express exactly when the rules under "Delivery" say so. A miss arrives at its closest approach, which is the earlier in a tie. The label has the readings for the days that it names, and no day of the flight was closer.
+- **Playback.** No speed, pause or rewind changes a toss's label, and the clock never goes before the leaving day.
+- **The lock.** In flight, new settings and a second toss leave the tab's suitcase as it was tossed, and so does another tab's toss. At any other time, both are accepted.
+- **Looking ahead.** Given the same settings, a look and a toss have exactly the same place, velocity and light on every day of the toss. Only a mishap or the last day ends the pencil line. A look leaves the settings and the last toss alone, and stays as far ahead until you look again or pick another parcel.
+- **Recording.** A toss comes up for recording once, when its flight ends, and never for a replay, a look or a change of settings. A recorded toss goes at the top of its own parcel's logbook, and leaves the others alone. Only a delivery earns a stamp, and only an earlier one replaces it.
+- **Figures.** Only the switch chooses the units. Rounding never takes a figure across its limit. A figure in miles is within a last digit of the truth, and is only too low when it reads the same as its limit, which is never more than the real one.
+- **Links.** A link's code reads back as exactly its parcel and settings, if "Folds after" is no more than the parcel's last day, and any other code is refused. The starting settings keep to that limit, and so does changing a number or taking a tip.
+
+## What's only tested
+
+    stet test --scripts    # needs Chromium, and Python 3.10 or later
+
+Every proved rule that depends on one of these shares its gap.
+
+- **The physics** is only tested. That covers where the worlds and shadows are, the throw, gravity, the push's strength, measuring distance and speed, and finding a mishap. Tests also check that the shadows match the ones drawn, and that orbits stay anticlockwise and within the proved distances, and wind at the rate that theory gives.
+- **The controls and the display** are only tested. Page tests play every parcel through to its label, logbook and stamp, and read back the gauges and the chart. They check the clock's rate and the clerk's words, and that each control, including the switch and the look, does just its own job with the settings on show.
+- **Saving and addresses** are only tested. That covers writing a toss to the logbook just once, keeping the settings, stamps and units apart, reading them back, opening old and damaged saves, and opening a link without recording a toss or losing a stamp. Putting a code in an address and taking it out is only tested too.
+- **Touch and layout** are only tested, with swipes and drags on every slider, and at widths from 320 to 1920 px.
+- **That the game can be won** is only tested. Each parcel has a route to gold, and the clerk's tips deliver it from five different starts.
+
+The physics is compared with reference.tests, a separate and finer integration with its own constants, orbits and shadows. Two whole voyages for each parcel, and five that leave later, have its verdict and arrival day, and stay within 50,000 km and 30 m/s of it. There the reference is told which days are lit. Generated plans are compared a day at a time, shadows included. Twelve voyages are also pinned to the last bit, so that old links keep their flights.
 
 ## The code
 
-The page is in site/src, with each file's tests and styles beside it.
+The page is in site/src, with each file's tests and styles beside it. In a name, `day` is the calendar's, and `elapsed` counts from the toss.
 
-- **Rules,** with no vars or views: `sail`, `orbit`, `worlds` and `shadows` are the physics. `flight` flies a `plan`, `delivery` judges it, and `voyage` joins the two for one of the `parcels`. `pencil` flies one without judging it, for looking ahead. Then come `playback`, `history`, `advice` and `link`, and `desk` has the rules for the player's moves.
-- **State:** `courier` holds the desk and saves the histories, `shelf` saves the settings, `unit_switch` draws the switch and saves its choice, and `touch` tells a drag from a scroll.
-- **Views:** `app` lays out the `stamps`, the `planner`, the `stage`, the `travel_label`, the clerk's `note`, the `gauges` and the `logbook`.
+- **The rules** have no vars or views. `sail`, `orbit`, `worlds` and `shadows` are the physics. `flight` flies a `plan`, `delivery` judges it, and `voyage` joins the two for one of the `parcels`. `pencil` flies one without judging it, and `desk` has the player's moves. The rest are `playback`, `history`, `advice` and `link`.
+- **The state** is in `courier`, which holds the desk and saves the histories. `shelf` saves the settings, and `unit_switch` the units. `touch` draws every slider, and tells a drag from a scroll.
+- **The views** are laid out by `app`, whose style sheet has the rules for each size of screen.
+- **Tests of the whole page** are in saving.tests, old_saves.tests and layout.tests, and what tests share is in helpers.tests and routes.tests. The scripts in test/ open the built site, for what page tests can't see.
 
-It uses Stet's look, icons, tabs, range slider, dialog, toasts, shortcuts and data table. It leaves out extra/zoomable, because each chart is scaled to its whole route, and a zoomed view would lose the suitcase within a second. It leaves out tooltips, because all but the play and skip buttons have their words on them.
+Spec functions, the proofs' constants, the tests' models and reference.tests are kept apart from the code that they check, so that one slip can't change both.
+
+The page uses Stet's look, icons, tabs, range slider, dialog, toasts, shortcuts and data table. It leaves out extra/zoomable, because a zoomed chart would lose the suitcase within a second. It leaves out tooltips, because all but the play and skip buttons have their words on them.
